@@ -1,0 +1,14 @@
+# Notes
+
+## Open questions
+- **Which trace format do the hosts write?** The spec names none, so README.md defines one. It numbers each vCPU's transitions from 1, since a gap or a repeat can't be told without numbers. A trace whose beginning was cut off is held whole until the missing part is given too.
+- **What is a window?** It's taken to be a fixed slice of the host's clock, which closes when the vCPU's counted time reaches its end.
+- **What happens after a contradiction?** The spec only says to report it. The time on both sides of it goes uncounted, and counting starts again at the next transition. Guessing a state could invent steal, and stopping would lose the rest of the trace.
+- **Can a guest move between hosts?** It's assumed not to. Guests of one name on two hosts are two guests.
+
+## Rules that must always hold
+1. Recording the same transition twice changes nothing.
+2. A transition that arrives before the one that precedes it is held, and isn't counted until the gap is filled.
+3. Each steal interval is counted exactly once, in whatever order its transitions arrive.
+4. In a closed window, a vCPU's steal, running and halted time add up to exactly the window's length. Steal never exceeds wall time.
+5. No transition is silently dropped. Each is placed, or is reported as held or as a contradiction.
