@@ -1,0 +1,90 @@
+// Takes one vCPU's transitions in the order of their numbers, and counts the time between them.
+import ./timeline { Timeline, WindowLength }
+import ./transition { Micros, State, Transition }
+
+pub type Contradiction = no_change | goes_back(known_until: Micros) | wrong_state(known: State)
+
+pub data Entry { transition: Transition, contradiction: Contradiction? }
+
+pub data Interval { start: Micros, end: Micros }
+
+pub type Account { pub readonly entries: List<Entry> = [], pub readonly timeline: Timeline }
+  claim every i, entry in @entries { entry.transition.number == i + 1 }
+  claim if @entries.last() is some(last) and last.contradiction is none {
+    @timeline.open.end == last.transition.time
+  }
+
+  // Each interval is counted once, and nothing else is counted.
+  claim @timeline.totals.steal == time_in(:runnable, @entries)
+  claim @timeline.totals.running == time_in(:running, @entries)
+  claim @timeline.totals.halted == time_in(:halted, @entries)
+
+// An interval lies between two consecutive transitions, neither of which is a contradiction.
+spec fn time_in(state: State, entries: [Entry]) -> Int {
+  if entries.size < 2 { return 0 }
+  first = entries[entries.size - 2]
+  second = entries[entries.size - 1]
+  counts = first.contradiction is none
+    and second.contradiction is none
+    and first.transition.to == state
+    and second.transition.from == state
+  time_in(state, entries[..entries.size - 1])
+    + (if counts { second.transition.time - first.transition.time } else { 0 })
+}
+
+pub fn Account.new(window_length: WindowLength) -> Account {
+  Account { timeline: Timeline.new(window_length) }
+}
+
+pub fn Account.next_number(self) -> Int { @entries.size + 1 }
+
+// The state is unknown before the first transition, and after a contradiction.
+pub fn Account.state(self) -> State? {
+  last = try @entries.last()
+  if last.contradiction is none { last.transition.to } else { none }
+}
+
+fn Account.contradiction(self, transition: Transition) -> Contradiction? {
+  if transition.from == transition.to { return :no_change }
+  if transition.time < @timeline.now() { return :goes_back(@timeline.now()) }
+  if @state() is some(known) and known != transition.from { return :wrong_state(known) }
+  none
+}
+
+pub fn Account.enter(edit self, transition: Transition) {
+  require transition.number == @next_number()
+  claim @entries.size == (old @entries).size + 1 and @entries[..@entries.size - 1] == old @entries
+  claim @entries[@entries.size - 1].transition == transition
+
+  // A transition is placed if and only if it fits what's known.
+  claim (@entries[@entries.size - 1].contradiction is none)
+    == (transition.from != transition.to
+      and transition.time >= (old @timeline).now()
+      and ((old self).state() is none or (old self).state() == transition.from))
+
+  contradiction = @contradiction(transition)
+  if contradiction is none {
+    if @state() is some(state) {
+      @timeline.spend(state, transition.time)
+    } else {
+      @timeline.skip_to(transition.time)
+    }
+  }
+
+  @entries.push(Entry { transition, contradiction })
+}
+
+// Returns the intervals that make up the steal time, earliest first.
+pub fn Account.steal_intervals(self) -> List<Interval> {
+  var intervals = List<Interval>(), runnable_since: Micros? = none
+  for Entry { transition, contradiction } in @entries {
+    is_placed = contradiction is none
+    if is_placed and runnable_since is some(start) and start < transition.time {
+      intervals.push(Interval { start, end: transition.time })
+    }
+
+    runnable_since = if is_placed and transition.to == :runnable { transition.time } else { none }
+  }
+
+  intervals
+}
