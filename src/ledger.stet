@@ -1,0 +1,86 @@
+// Takes one vCPU's transitions in any order and any number of times, and enters each in the
+// account once, in its turn.
+import ./account { Account }
+import ./timeline { WindowLength }
+import ./transition { Number, Transition }
+
+// What happened to a transition when it arrived.
+pub type Receipt =
+  | entered   // It was next in order. The account has it, perhaps as a contradiction.
+  | held      // One before it is missing.
+  | repeated  // It had been recorded before.
+  | conflict  // A different transition has its number.
+
+pub type Ledger {
+  pub readonly account: Account,
+  pub readonly held: Map<Int, Transition> = Map(),
+  pub readonly conflicts: Set<Transition> = Set(),
+}
+  // A transition is only held while one before it is missing.
+  claim every number, transition in @held {
+    transition.number == number and number > @account.entries.size + 1
+  }
+
+pub fn Ledger.new(window_length: WindowLength) -> Ledger {
+  Ledger { account: Account.new(window_length) }
+}
+
+// True if the transition is in the account, is held or is listed as a conflict.
+pub spec fn Ledger.has(self, transition: Transition) -> Bool {
+  @account.entries.get(transition.number - 1)?.transition == transition
+    or @held.get(transition.number) == transition
+    or @conflicts.has(transition)
+}
+
+// Returns the transition that was the first to arrive with this number.
+pub fn Ledger.numbered(self, number: Number) -> Transition? {
+  if number < @account.next_number() {
+    @account.entries[number - 1].transition
+  } else {
+    @held.get(number)
+  }
+}
+
+pub fn Ledger.record(edit self, arrival: Transition) -> Receipt {
+  // Nothing is dropped, now or by a later call, and nothing is made up.
+  claim every other: Transition { @has(other) == (other == arrival or (old self).has(other)) }
+
+  // Recording a transition again changes nothing.
+  claim (result == :repeated) == (old self).has(arrival)
+  claim if (old self).has(arrival) { identical(self, old self) }
+
+  // Nothing is counted until the next transition in order arrives.
+  claim if arrival.number != (old @account).entries.size + 1 { identical(@account, old @account) }
+
+  // A transition is only set aside as a conflict if its number was taken.
+  claim every other in @conflicts {
+    (old @conflicts).has(other)
+      or (other == arrival
+        and (arrival.number <= (old @account).entries.size or (old @held).has(arrival.number)))
+  }
+
+  if @conflicts.has(arrival) { return :repeated }
+  if @numbered(arrival.number) is some(first) {
+    if first == arrival { return :repeated }
+    @conflicts.add(arrival)
+    return :conflict
+  }
+
+  if arrival.number > @account.next_number() {
+    @held[arrival.number] = arrival
+    return :held
+  }
+
+  @account.enter(arrival)
+  while @held.swap_remove(@account.next_number()) is some(waiting) {
+    invariant every number, transition in @held {
+      transition.number == number and number > @account.entries.size
+    }
+
+    invariant every other: Transition { @has(other) == (other == arrival or (old self).has(other)) }
+
+    @account.enter(waiting)
+  }
+
+  :entered
+}

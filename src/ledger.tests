@@ -1,0 +1,68 @@
+import ./timeline { Totals }
+import ./transition { State }
+
+const wakes = Transition { number: 1, time: 10, from: :halted, to: :runnable }
+const runs = Transition { number: 2, time: 13, from: :runnable, to: :running }
+const is_preempted = Transition { number: 3, time: 20, from: :running, to: :runnable }
+const runs_again = Transition { number: 4, time: 25, from: :runnable, to: :running }
+
+test "early transitions are held until the gap is filled" {
+  var ledger = Ledger.new(100)
+  expect ledger.record(wakes) == :entered
+  expect ledger.record(runs_again) == :held
+  expect ledger.record(is_preempted) == :held
+  expect ledger.account.timeline.totals == Totals {}
+
+  expect ledger.record(runs) == :entered
+  expect ledger.account.timeline.totals == Totals { steal: 8, running: 7 }
+  expect ledger.held.is_empty()
+}
+
+test "a repeat changes nothing, whether the first was placed, held or refused" {
+  arrivals = [
+    wakes,
+    Transition { ..runs, from: :halted },
+    runs_again,
+    Transition { ..wakes, time: 11 },
+    Transition { ..runs_again, time: 26 },
+  ]
+  var ledger = Ledger.new(100)
+  for arrival in arrivals { _ = ledger.record(arrival) }
+  expect ledger.held.size == 1 and ledger.conflicts.size == 2
+
+  before = ledger
+  expect ledger.record(arrivals[each(0..5)]) == :repeated
+  expect ledger == before
+}
+
+test "of two transitions with one number, the first to arrive stands" {
+  var ledger = Ledger.new(100)
+  rival = Transition { ..runs, time: 19 }
+  expect [runs, rival, wakes].map(arrival => ledger.record(arrival))
+    == [Receipt.held, Receipt.conflict, Receipt.entered]
+  expect ledger.account.timeline.totals == Totals { steal: 3 }
+  expect ledger.conflicts.keys() == [rival]
+}
+
+test "the highest number is simply held" {
+  var ledger = Ledger.new(100)
+  expect ledger.record(Transition { ..wakes, number: Int.max_value() }) == :held
+}
+
+// `picks` chooses which transitions arrive first, with gaps and repeats. Then all of them arrive.
+test "the order of arrival makes no difference" (steps: List<(u8, State, State)>, picks: List<u8>) {
+  var trace = List<Transition>(), time = 0, in_order = Ledger.new(100)
+  for i, (gap, from, to) in steps {
+    time += gap
+    trace.push(Transition { number: i + 1, time, from, to })
+    _ = in_order.record(trace[i])
+  }
+
+  var shuffled = Ledger.new(100)
+  if not trace.is_empty() {
+    for pick in picks { _ = shuffled.record(trace[Int(pick) % trace.size]) }
+  }
+
+  for arrival in trace.reversed() { _ = shuffled.record(arrival) }
+  expect shuffled == in_order
+}
