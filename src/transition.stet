@@ -11,3 +11,8 @@ pub type State = runnable | running | halted
 pub type Number = Int where it >= 1
 
 pub data Transition { number: Number, time: Micros, from: State, to: State }
+
+// Hosts name their guests independently, so the host is part of a vCPU's identity.
+pub data VcpuId { host: Text, guest: Text, index: Size }
+
+pub VcpuId is Ordered
