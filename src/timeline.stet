@@ -5,8 +5,6 @@ pub type WindowLength = Micros where it > 0
 
 pub data Totals { steal: Micros = 0, running: Micros = 0, halted: Micros = 0 }
 
-pub fn Totals.sum(self) -> Int { @steal + @running + @halted }
-
 pub spec fn Totals.has_added(self, before: Totals, state: State, time: Int) -> Bool {
   @steal == before.steal + (if state == :runnable { time } else { 0 })
     and @running == before.running + (if state == :running { time } else { 0 })

@@ -1,0 +1,105 @@
+// Lays out the books as tables for the operator.
+import unicode
+import ./account { Interval }
+import ./books { Books }
+import ./timeline { Totals }
+import ./transition { VcpuId }
+
+pub data Layout { longest: Size }
+
+pub fn render(books: Books, layout: Layout) -> Text {
+  vcpus = books.ledgers.keys().sorted()
+  [
+    vcpu_section(books, vcpus),
+    guest_section(books, vcpus),
+    longest_section(books, vcpus, layout.longest),
+  ].join("\n")
+}
+
+fn vcpu_section(books: Books, vcpus: [VcpuId]) -> Text {
+  rows = vcpus.map(vcpu => {
+    account = books.ledgers[vcpu].account
+    last_state: Text = if account.state() is some(state) {
+      "{state.name} since {seconds(account.timeline.now())}"
+    } else {
+      "unknown"
+    }
+
+    vcpu_cells(vcpu) + time_cells([account.timeline.totals]) + [last_state]
+  })
+
+  section("Seconds per vCPU", vcpu_columns + time_columns + [:left("LAST STATE")], rows)
+}
+
+// `vcpus` is sorted, so those of one guest are together.
+fn guest_section(books: Books, vcpus: [VcpuId]) -> Text {
+  var rows = List<List<Text>>()
+  for members in vcpus.chunks_by(vcpu => (vcpu.host, vcpu.guest)) {
+    guest: List<Text> = [members[0].host, members[0].guest, "{members.size}"]
+    rows.push(guest + time_cells(members.map(vcpu => books.ledgers[vcpu].account.timeline.totals)))
+  }
+
+  guest_columns: List<Column> = [:left("HOST"), :left("GUEST"), :right("VCPUS")]
+  section("Seconds per guest", guest_columns + time_columns, rows)
+}
+
+fn longest_section(books: Books, vcpus: [VcpuId], count: Size) -> Text {
+  var intervals = List<(read VcpuId, Interval)>()
+  for vcpu in vcpus {
+    for interval in books.ledgers[vcpu].account.steal_intervals() {
+      intervals.push((vcpu, interval))
+    }
+  }
+
+  // The sort is stable, so ties stay in order of vCPU and then of time.
+  intervals.sort_by_int(((_, interval)) => interval.start - interval.end)
+  rows = intervals.first_items(count).map(((vcpu, Interval { start, end })) => {
+    vcpu_cells(vcpu) + [seconds(start), seconds(end), seconds(end - start)]
+  })
+
+  section("Longest steal intervals", vcpu_columns + span_columns + [:right("STEAL")], rows)
+}
+
+type Column = left(Text) | right(Text)
+
+const vcpu_columns: List<Column> = [:left("HOST"), :left("GUEST"), :right("VCPU")]
+const span_columns: List<Column> = [:right("START"), :right("END")]
+
+const time_columns: List<Column> = [
+  :right("STEAL"),
+  :right("RUNNING"),
+  :right("HALTED"),
+  :right("STEAL%"),
+]
+
+fn section(title: Str, columns: [Column], take rows: List<List<Text>>) -> Text {
+  if rows.is_empty() { return "{title}: none\n" }
+
+  rows.insert(0, columns.map(column => match column {
+    :left(name) | :right(name) => name
+  }))
+
+  alignments = columns.map(column => {
+    if column is :left(_) { unicode.Align.left } else { unicode.Align.right }
+  })
+
+  "{title}\n{unicode.format_table(rows, alignments)}"
+}
+
+fn vcpu_cells(vcpu: VcpuId) -> List<Text> { [vcpu.host, vcpu.guest, "{vcpu.index}"] }
+
+// Adds up the totals in an i128, since those of many vCPUs may not fit in an Int.
+fn time_cells(parts: [Totals]) -> List<Text> {
+  steal = parts.sum(part => i128(part.steal))
+  running = parts.sum(part => i128(part.running))
+  halted = parts.sum(part => i128(part.halted))
+  [seconds(steal), seconds(running), seconds(halted), percent(steal, steal + running + halted)]
+}
+
+fn seconds(micros: i128) -> Text { "{micros / 1_000_000}.{Int(micros % 1_000_000).zero_pad(6)}" }
+
+fn percent(part: i128, whole: i128) -> Text {
+  if whole == 0 { return "-" }
+  tenths = (part * 1000 + whole / 2) / whole
+  "{tenths / 10}.{tenths % 10}"
+}

@@ -1,0 +1,59 @@
+import ./traces { Traces }
+
+fn books_of(trace: Str) -> Books {
+  var traces = Traces.new(), books = Books.new(1_000_000)
+  for line in trace.lines() { traces.add_line(line) }
+  for vcpu, transitions in traces.by_vcpu {
+    for transition in transitions { _ = books.record(vcpu, transition) }
+  }
+
+  books
+}
+
+test "vCPUs are sorted and added up by guest, and the longest intervals come first" {
+  books = books_of("""
+    5 elm web 0 1 running runnable
+    5.5 elm web 0 2 runnable running
+    0 ash web 10 1 halted runnable
+    0.5 ash web 10 2 runnable running
+    1.5 ash web 10 3 running runnable
+    0 ash web 2 1 running halted
+    1 ash web 2 2 halted runnable
+    1.000001 ash web 2 3 runnable running
+    2 ash web 2 4 running runnable
+    4 ash web 2 5 runnable running
+    9 ash db 0 1 running halted
+    """)
+  expect render(books, Layout { longest: 3 }) == """
+    Seconds per vCPU
+    HOST  GUEST  VCPU     STEAL   RUNNING    HALTED  STEAL%  LAST STATE
+    ash   db        0  0.000000  0.000000  0.000000       -  halted since 9.000000
+    ash   web       2  2.000001  0.999999  1.000000    50.0  running since 4.000000
+    ash   web      10  0.500000  1.000000  0.000000    33.3  runnable since 1.500000
+    elm   web       0  0.500000  0.000000  0.000000   100.0  running since 5.500000
+
+    Seconds per guest
+    HOST  GUEST  VCPUS     STEAL   RUNNING    HALTED  STEAL%
+    ash   db         1  0.000000  0.000000  0.000000       -
+    ash   web        2  2.500001  1.999999  1.000000    45.5
+    elm   web        1  0.500000  0.000000  0.000000   100.0
+
+    Longest steal intervals
+    HOST  GUEST  VCPU     START       END     STEAL
+    ash   web       2  2.000000  4.000000  2.000000
+    ash   web      10  0.000000  0.500000  0.500000
+    elm   web       0  5.000000  5.500000  0.500000
+
+    """
+}
+
+test "a guest's total may be too large for an Int" {
+  var trace = ""
+  for index in 0..100 {
+    trace.add("0 ash web {index} 1 halted runnable\n")
+    trace.add("100000000000 ash web {index} 2 runnable running\n")
+  }
+
+  expect render(books_of(trace), Layout { longest: 0 })
+    .contains("ash   web      100  10000000000000.000000  0.000000  0.000000   100.0\n")
+}
