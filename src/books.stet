@@ -27,3 +27,21 @@ pub fn Books.record(edit self, vcpu: VcpuId, transition: Transition) -> Receipt 
   if receipt == :repeated { @repeats += 1 }
   receipt
 }
+
+pub fn Books.placed_count(self) -> Int {
+  var count = 0
+  for _, one in @ledgers {
+    count += one.account.entries.count(entry => entry.contradiction is none)
+  }
+
+  count
+}
+
+pub fn Books.unplaced_count(self) -> Int {
+  var received = 0
+  for _, one in @ledgers {
+    received += one.account.entries.size + one.held.size + one.conflicts.size
+  }
+
+  received - @placed_count()
+}

@@ -1,19 +1,21 @@
 // Lays out the books as tables for the operator.
 import unicode
-import ./account { Interval }
+import ./account { Contradiction, Interval }
 import ./books { Books }
-import ./timeline { Totals }
-import ./transition { VcpuId }
+import ./ledger { Ledger }
+import ./timeline { Totals, Window }
+import ./transition { Transition, VcpuId }
 
-pub data Layout { longest: Size }
+pub data Layout { longest: Size, has_windows: Bool = false }
 
 pub fn render(books: Books, layout: Layout) -> Text {
   vcpus = books.ledgers.keys().sorted()
-  [
-    vcpu_section(books, vcpus),
-    guest_section(books, vcpus),
-    longest_section(books, vcpus, layout.longest),
-  ].join("\n")
+  var sections: List<Text> = [vcpu_section(books, vcpus), guest_section(books, vcpus)]
+  if layout.has_windows { sections.push(window_section(books, vcpus)) }
+  if layout.longest > 0 { sections.push(longest_section(books, vcpus, layout.longest)) }
+  sections.push(unplaced_section(books, vcpus))
+  sections.push(tally(books))
+  sections.join("\n")
 }
 
 fn vcpu_section(books: Books, vcpus: [VcpuId]) -> Text {
@@ -43,6 +45,30 @@ fn guest_section(books: Books, vcpus: [VcpuId]) -> Text {
   section("Seconds per guest", guest_columns + time_columns, rows)
 }
 
+fn window_section(books: Books, vcpus: [VcpuId]) -> Text {
+  var rows = List<List<Text>>()
+  for vcpu in vcpus {
+    timeline = books.ledgers[vcpu].account.timeline
+    for window in timeline.closed { rows.push(window_row(vcpu, window, "closed")) }
+    if timeline.open.start < timeline.open.end {
+      rows.push(window_row(vcpu, timeline.open, "open"))
+    }
+  }
+
+  section(
+    "Seconds per window",
+    vcpu_columns + span_columns + time_columns + [:left("WINDOW")],
+    rows,
+  )
+}
+
+fn window_row(vcpu: VcpuId, window: Window, status: Str) -> List<Text> {
+  vcpu_cells(vcpu)
+    + [seconds(window.start), seconds(window.end)]
+    + time_cells([window.totals])
+    + [status]
+}
+
 fn longest_section(books: Books, vcpus: [VcpuId], count: Size) -> Text {
   var intervals = List<(read VcpuId, Interval)>()
   for vcpu in vcpus {
@@ -58,6 +84,57 @@ fn longest_section(books: Books, vcpus: [VcpuId], count: Size) -> Text {
   })
 
   section("Longest steal intervals", vcpu_columns + span_columns + [:right("STEAL")], rows)
+}
+
+fn unplaced_section(books: Books, vcpus: [VcpuId]) -> Text {
+  var rows = List<List<Text>>()
+  for vcpu in vcpus {
+    for (Transition { number, time, from, to }, why) in unplaced(books.ledgers[vcpu]) {
+      rows.push(vcpu_cells(vcpu) + ["{number}", seconds(time), from.name, to.name, why])
+    }
+  }
+
+  columns: List<Column> = [
+    :right("NUMBER"),
+    :right("TIME"),
+    :left("FROM"),
+    :left("TO"),
+    :left("WHY"),
+  ]
+  section("Transitions that couldn't be placed", vcpu_columns + columns, rows)
+}
+
+// Returns each transition that isn't placed, with the reason, in order of number.
+fn unplaced(ledger: Ledger) -> List<(Transition, Text)> {
+  var found = List<(Transition, Text)>()
+  for entry in ledger.account.entries {
+    if entry.contradiction is some(why) { found.push((entry.transition, explain(why))) }
+  }
+
+  for _, held in ledger.held {
+    found.push((held, "held: number {ledger.account.next_number()} hasn't arrived"))
+  }
+
+  for rival in ledger.conflicts {
+    Transition { time, from, to, .. } =
+      ledger.numbered(rival.number) else panic("a conflict's number is taken")
+    found.push((rival, "its number was taken by {seconds(time)} {from.name} {to.name}"))
+  }
+
+  found.sort_by_int(((transition, _)) => transition.number)
+  found
+}
+
+fn explain(contradiction: Contradiction) -> Text {
+  match contradiction {
+    :no_change => "it doesn't change the state"
+    :goes_back(known_until) => "it's earlier than the last one placed, at {seconds(known_until)}"
+    :wrong_state(known) => "the vCPU was {known.name}"
+  }
+}
+
+fn tally(books: Books) -> Text {
+  "{books.placed_count()} placed, {books.unplaced_count()} not placed, {books.repeats.with_noun("repeat", "repeats")} ignored\n"
 }
 
 type Column = left(Text) | right(Text)

@@ -44,6 +44,10 @@ test "vCPUs are sorted and added up by guest, and the longest intervals come fir
     ash   web      10  0.000000  0.500000  0.500000
     elm   web       0  5.000000  5.500000  0.500000
 
+    Transitions that couldn't be placed: none
+
+    11 placed, 0 not placed, 0 repeats ignored
+
     """
 }
 
@@ -56,4 +60,53 @@ test "a guest's total may be too large for an Int" {
 
   expect render(books_of(trace), Layout { longest: 0 })
     .contains("ash   web      100  10000000000000.000000  0.000000  0.000000   100.0\n")
+}
+
+test "each transition that isn't placed is listed once, with the reason" {
+  books = books_of("""
+    1 ash web 0 1 halted runnable
+    1.5 ash web 0 1 halted runnable
+    1.5 ash web 0 1 halted runnable
+    2 ash web 0 2 halted running
+    0.5 ash web 0 3 running halted
+    3 ash web 0 4 halted halted
+    7 ash web 0 7 running halted
+    6 ash web 0 6 runnable running
+    8 ash web 0 7 running halted
+    """)
+  text = render(books, Layout { longest: 1 })
+  expect text.contains("-  unknown\n")
+  expect text.ends_with("""
+    Longest steal intervals: none
+
+    Transitions that couldn't be placed
+    HOST  GUEST  VCPU  NUMBER      TIME  FROM      TO        WHY
+    ash   web       0       1  1.500000  halted    runnable  its number was taken by 1.000000 halted runnable
+    ash   web       0       2  2.000000  halted    running   the vCPU was runnable
+    ash   web       0       3  0.500000  running   halted    it's earlier than the last one placed, at 1.000000
+    ash   web       0       4  3.000000  halted    halted    it doesn't change the state
+    ash   web       0       6  6.000000  runnable  running   held: number 5 hasn't arrived
+    ash   web       0       7  7.000000  running   halted    held: number 5 hasn't arrived
+    ash   web       0       7  8.000000  running   halted    its number was taken by 7.000000 running halted
+
+    1 placed, 7 not placed, 1 repeat ignored
+
+    """)
+}
+
+test "windows are listed on request" {
+  books = books_of("""
+    0.5 ash web 0 1 halted runnable
+    0.75 ash web 0 2 runnable running
+    4.25 ash web 0 3 running halted
+    """)
+  expect render(books, Layout { longest: 0, has_windows: true }).contains("""
+    Seconds per window
+    HOST  GUEST  VCPU     START       END     STEAL   RUNNING    HALTED  STEAL%  WINDOW
+    ash   web       0  0.500000  1.000000  0.250000  0.250000  0.000000    50.0  closed
+    ash   web       0  1.000000  4.000000  0.000000  3.000000  0.000000     0.0  closed
+    ash   web       0  4.000000  4.250000  0.000000  0.250000  0.000000     0.0  open
+
+    Transitions
+    """)
 }
