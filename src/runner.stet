@@ -1,0 +1,61 @@
+// A simulated vCPU, which reports its transitions to the accountant at the recorded pace.
+import tasks
+import ./accountant
+import ./traces { Traces }
+import ./transition { Micros, Transition, VcpuId }
+
+pub type Speed = Int where it >= 1, "must be at least 1"
+
+pub data Pace { speed: Speed = 1 }
+
+// `due` is the time since the replay began.
+pub data Delivery { due: Duration, transition: Transition }
+
+pub data Runner { vcpu: VcpuId, deliveries: List<Delivery> }
+
+// Makes one runner for each vCPU. The hosts' clocks needn't agree, so each host starts from its own
+// earliest transition.
+pub fn plan(traces: Traces, pace: Pace) -> List<Runner> {
+  var origins = Map<Text, Micros>()
+  for vcpu, transitions in traces.by_vcpu {
+    for transition in transitions {
+      edit origin = origins.get_or_insert(vcpu.host, transition.time)
+      origin = min(origin, transition.time)
+    }
+  }
+
+  var runners = List<Runner>()
+  for vcpu, transitions in traces.by_vcpu {
+    runners.push(Runner { vcpu, deliveries: schedule(transitions, origins[vcpu.host], pace) })
+  }
+
+  runners
+}
+
+fn schedule(transitions: [Transition], origin: Micros, pace: Pace) -> List<Delivery> {
+  var deliveries = transitions.map(transition => {
+    Delivery { due: (transition.time - origin) * 1us / pace.speed, transition }
+  })
+
+  deliveries.sort_by_int(delivery => delivery.due.micros())
+  deliveries
+}
+
+// Returns early if the task is canceled.
+pub fn Runner.run(self, began: MonotonicTime) {
+  for Delivery { due, transition } in @deliveries {
+    // Each wait is measured from the beginning, so that delays don't add up.
+    wait = began + due - Clock.monotonic()
+    if wait > 0s and tasks.sleep(wait) is :canceled { return }
+    _ = accountant.record(@vcpu, transition) catch e {
+      if tasks.is_canceled() { return }
+      panic("the accountant stopped before a runner: {e}")
+    }
+  }
+}
+
+// Runs them all at once.
+pub fn run_all(runners: [Runner]) {
+  began = Clock.monotonic()
+  tasks.each_index(runners.size, i => runners[i].run(began))
+}
