@@ -7,16 +7,18 @@ import server/mailbox
 import ./accountant { Accountant }
 import ./books { Books }
 import ./report { Layout }
-import ./runner { Pace, Runner, Speed }
+import ./runner { HiccupPercent, Pace, Runner, Speed }
 import ./traces { Traces }
 
 // Replays scheduler traces, and prints how long each vCPU waited for a core.
 data Options {
-  traces: TraceFiles,   // files with lines of SECONDS HOST GUEST VCPU NUMBER FROM TO
-  speed: Speed = 1,     // replay this many times as fast as recorded
-  longest: Size = 10,   // how many of the longest steal intervals to list
-  window: Window = 1s,  // the length of a window
-  show_windows: Bool,   // also list each vCPU's windows
+  traces: TraceFiles,          // files with lines of SECONDS HOST GUEST VCPU NUMBER FROM TO
+  speed: Speed = 1,            // replay this many times as fast as recorded
+  hiccups: HiccupPercent = 5,  // the percentage of reports that a runner has to retry
+  seed: Int = 1,               // chooses which reports those are
+  longest: Size = 10,          // how many of the longest steal intervals to list
+  window: Window = 1s,         // the length of a window
+  show_windows: Bool,          // also list each vCPU's windows
 }
 
 Options is cli.Cli { traces as "TRACE" }
@@ -58,7 +60,8 @@ fn print_report(text: Str) {
 
 // Returns the exit code.
 fn run(options: Options) -> u8 {
-  runners = runner.plan(read_traces(options.traces), Pace { speed: options.speed })
+  pace = Pace { speed: options.speed, hiccups: options.hiccups, seed: options.seed }
+  runners = runner.plan(read_traces(options.traces), pace)
   layout = Layout { longest: options.longest, has_windows: options.show_windows }
   var books = Books.new(options.window.micros())
   replay(runners, edit books)

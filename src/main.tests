@@ -50,15 +50,25 @@ fn with_tool(scene: fn()) {
 
 test "the traces of several hosts make one report" with scenarios {
   with_tool(() => {
-    expect run_command("ash elm")
+    expect run_command("--hiccups 0 ash elm")
       == CommandResult { stdout: "{both_hosts}7 placed, 0 not placed, 0 repeats ignored\n" }
   })
 }
 
 test "a trace that's given twice is counted once" with scenarios {
   with_tool(() => {
-    expect run_command("ash elm ash")
+    expect run_command("--hiccups 0 ash elm ash")
       == CommandResult { stdout: "{both_hosts}7 placed, 0 not placed, 5 repeats ignored\n" }
+  })
+}
+
+test "hiccups change nothing but the number of repeats" with scenarios {
+  seed = each(1..6)
+  with_tool(() => {
+    outcome = run_command("--hiccups 90 --seed {seed} ash elm")
+    expect outcome.exit_code == 0
+    expect outcome.stdout.starts_with("{both_hosts}7 placed, 0 not placed, ")
+    expect not outcome.stdout.ends_with(" 0 repeats ignored\n")
   })
 }
 
@@ -103,7 +113,9 @@ test "the exit code is 2 for a bad trace or a bad option, and nothing is replaye
 
     expect run_command("ash oak")
       == CommandResult { exit_code: 2, stderr: "steal-ledger: \"oak\": no such file or folder\n" }
-    for arguments in ["", "--speed 0 ash", "--window 0s ash", "--longest -1 ash"] {
+    for arguments in [
+      "", "--speed 0 ash", "--hiccups 100 ash", "--window 0s ash", "--longest -1 ash",
+    ] {
       outcome = run_command(arguments)
       expect outcome.exit_code == 2 and outcome.stdout == ""
     }

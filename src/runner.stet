@@ -1,4 +1,5 @@
 // A simulated vCPU, which reports its transitions to the accountant at the recorded pace.
+import random { Rng }
 import tasks
 import ./accountant
 import ./traces { Traces }
@@ -6,7 +7,12 @@ import ./transition { Micros, Transition, VcpuId }
 
 pub type Speed = Int where it >= 1, "must be at least 1"
 
-pub data Pace { speed: Speed = 1 }
+// The share of attempts to report that have a hiccup. At 100, a runner would retry forever.
+pub type HiccupPercent = Int where 0 <= it <= 99, "must be from 0 to 99"
+
+pub data Pace { speed: Speed = 1, hiccups: HiccupPercent = 0, seed: Int = 1 }
+
+const retry_delay = 50ms  // On the trace's clock.
 
 // `due` is the time since the replay began.
 pub data Delivery { due: Duration, transition: Transition }
@@ -24,18 +30,36 @@ pub fn plan(traces: Traces, pace: Pace) -> List<Runner> {
     }
   }
 
-  var runners = List<Runner>()
+  var runners = List<Runner>(), rng = random.new(pace.seed)
   for vcpu, transitions in traces.by_vcpu {
-    runners.push(Runner { vcpu, deliveries: schedule(transitions, origins[vcpu.host], pace) })
+    deliveries = schedule(transitions, origins[vcpu.host], pace, edit rng)
+    runners.push(Runner { vcpu, deliveries })
   }
 
   runners
 }
 
-fn schedule(transitions: [Transition], origin: Micros, pace: Pace) -> List<Delivery> {
-  var deliveries = transitions.map(transition => {
-    Delivery { due: (transition.time - origin) * 1us / pace.speed, transition }
-  })
+// A retry doesn't hold up the transitions that follow, so they may overtake it.
+fn schedule(
+  transitions: [Transition],
+  origin: Micros,
+  pace: Pace,
+  edit rng: Rng,
+) -> List<Delivery> {
+  var deliveries = List<Delivery>()
+  for transition in transitions {
+    var attempt = (transition.time - origin) * 1us
+    while rng.below(100) < pace.hiccups {
+      // A hiccup loses the report, which then arrives late, or its receipt, so it arrives twice.
+      if rng.chance(0.5) {
+        deliveries.push(Delivery { due: attempt / pace.speed, transition })
+      }
+
+      attempt += retry_delay
+    }
+
+    deliveries.push(Delivery { due: attempt / pace.speed, transition })
+  }
 
   deliveries.sort_by_int(delivery => delivery.due.micros())
   deliveries

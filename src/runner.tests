@@ -33,3 +33,36 @@ test "transitions arrive at the recorded pace, from each host's own start" {
 
   expect arrivals.sorted() == [(0s, 100), (0s, 9000), (4s, 104), (8s, 108), (12s, 9012)]
 }
+
+// One vCPU, which is preempted or resumed every 10 ms.
+fn busy_trace(count: Int) -> Traces {
+  lines = List.filled_by(count, i => {
+    number = i + 1
+    change = if number % 2 == 0 { "runnable running" } else { "running runnable" }
+    "{number / 100}.{(number % 100).zero_pad(2)} ash web 0 {number} {change}"
+  })
+
+  traces_of(lines.join("\n"))
+}
+
+// Returns each transition's number once, in the order in which they first arrive.
+fn first_arrivals(deliveries: [Delivery]) -> List<Int> {
+  var numbers = List<Int>()
+  for delivery in deliveries { _ = numbers.push_unique(delivery.transition.number) }
+  numbers
+}
+
+test "hiccups make transitions arrive late, early and twice" {
+  deliveries = plan(busy_trace(100), Pace { hiccups: 30 })[0].deliveries
+  expect deliveries.size > 100
+  expect not first_arrivals(deliveries).is_sorted()
+}
+
+test "whatever the hiccups, each transition is delivered, and never before its time" (
+  hiccups: HiccupPercent,
+  seed: Int,
+) {
+  deliveries = plan(busy_trace(20), Pace { hiccups, seed })[0].deliveries
+  expect first_arrivals(deliveries).sorted() == List.filled_by(20, i => i + 1)
+  expect deliveries.all(delivery => delivery.due >= (delivery.transition.number - 1) * 10ms)
+}
