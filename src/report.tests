@@ -1,9 +1,8 @@
-import ./traces { Traces }
+import ./helpers { traces_of }
 
 fn books_of(trace: Str) -> Books {
-  var traces = Traces.new(), books = Books.new(1_000_000)
-  for line in trace.lines() { traces.add_line(line) }
-  for vcpu, transitions in traces.by_vcpu {
+  var books = Books.new(1_000_000)
+  for vcpu, transitions in traces_of(trace).by_vcpu {
     for transition in transitions { _ = books.record(vcpu, transition) }
   }
 

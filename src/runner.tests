@@ -1,12 +1,7 @@
 import sim
 import server/mailbox
 import ./accountant { Accountant }
-
-fn traces_of(text: Str) -> Traces {
-  var traces = Traces.new()
-  for line in text.lines() { traces.add_line(line) }
-  traces
-}
+import ./helpers { traces_of }
 
 test "transitions arrive at the recorded pace, from each host's own start" {
   sim.set_max_delay(0ms)

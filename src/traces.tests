@@ -1,8 +1,4 @@
-fn traces_of(text: Str) -> Traces {
-  var traces = Traces.new()
-  for line in text.lines() { traces.add_line(line) }
-  traces
-}
+import ./helpers { traces_of }
 
 test "lines are grouped by host, guest and vCPU" {
   traces = traces_of("""
