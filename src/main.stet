@@ -1,6 +1,7 @@
 // steal-ledger [OPTIONS] TRACE...
 import cli
 import io
+import sockets { SignalQueue }
 import system
 import tasks
 import server/mailbox
@@ -11,6 +12,7 @@ import ./runner { HiccupPercent, Pace, Runner, Speed }
 import ./traces { Traces }
 
 // Replays scheduler traces, and prints how long each vCPU waited for a core.
+// Press Ctrl-\ or send SIGUSR1 for a report so far.
 data Options {
   traces: TraceFiles,          // files with lines of SECONDS HOST GUEST VCPU NUMBER FROM TO
   speed: Speed = 1,            // replay this many times as fast as recorded
@@ -46,10 +48,30 @@ fn read_traces(files: [cli.File]) -> Traces {
   traces
 }
 
-fn replay(runners: [Runner], edit books: Books) {
+// Runs the accountant and the runners, and answers the operator, until the runners have finished.
+fn replay(runners: [Runner], edit books: Books, layout: Layout, asks: SignalQueue) {
   with Accountant = mailbox.new() {
-    tasks.cancel_when(() => accountant.serve(edit books), () => runner.run_all(runners))
+    (_, failure, _) = tasks.race(
+      () => accountant.serve(edit books),
+      () => answer_operator(asks, layout),
+      () => runner.run_all(runners),
+    )
+    if failure is some(lost) { fail lost }
   }
+}
+
+// Prints a report for each signal, until the task is canceled or the output is lost.
+fn answer_operator(asks: SignalQueue, layout: Layout) -> Failure? {
+  while asks.next() is not none {
+    text = accountant.report_so_far(layout) catch _ { break }  // The replay has just ended.
+
+    // The end of the replay mustn't cut a report short.
+    tasks.uncanceled(forever, () => print_report("== So far ==\n{text}\n")) catch lost {
+      return lost
+    }
+  }
+
+  none
 }
 
 fn print_report(text: Str) {
@@ -59,13 +81,13 @@ fn print_report(text: Str) {
 }
 
 // Returns the exit code.
-fn run(options: Options) -> u8 {
+fn run(options: Options, asks: SignalQueue) -> u8 {
   pace = Pace { speed: options.speed, hiccups: options.hiccups, seed: options.seed }
   runners = runner.plan(read_traces(options.traces), pace)
   layout = Layout { longest: options.longest, has_windows: options.show_windows }
   var books = Books.new(options.window.micros())
-  replay(runners, edit books)
-  print_report(report.render(books, layout))
+  replay(runners, edit books, layout, asks)
+  print_report("== Final ==\n{report.render(books, layout)}")
   if books.unplaced_count() == 0 { 0 } else { 1 }
 }
 
@@ -76,7 +98,7 @@ fn report_error(exit_code: u8, message: Str) -> u8 {
 
 fn main() -> u8 {
   options = cli.read<Options>("steal-ledger") catch e { return cli.report(e) }
-  run(options) catch failure {
+  sockets.receive_signals([:usr1, :quit], asks => run(options, asks)) catch failure {
     match failure {
       :bad_trace(message) => report_error(2, message)
       :output_lost(message) => report_error(3, message)

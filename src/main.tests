@@ -1,4 +1,5 @@
 // These tests run the real main on a simulated machine.
+import unix { SignalKind }
 import server/scenarios { CommandResult, run_command, start_command }
 
 const ash = """
@@ -15,6 +16,7 @@ const elm = """
   """
 
 const both_hosts = """
+  == Final ==
   Seconds per vCPU
   HOST  GUEST  VCPU     STEAL   RUNNING    HALTED  STEAL%  LAST STATE
   ash   db        0  0.000000  2.000000  0.000000     0.0  halted since 12.000000
@@ -75,7 +77,8 @@ test "hiccups change nothing but the number of repeats" with scenarios {
 test "an empty trace makes an empty report" with scenarios {
   with_tool(() => {
     outcome = run_command("empty")
-    expect outcome.exit_code == 0 and outcome.stdout.starts_with("Seconds per vCPU: none\n")
+    expect outcome.exit_code == 0
+      and outcome.stdout.starts_with("== Final ==\nSeconds per vCPU: none\n")
   })
 }
 
@@ -85,6 +88,39 @@ test "the replay takes as long as the trace, divided by the speed" with scenario
     process = start_command(arguments)
     expect process.wait_for_exit(length - 500ms) == none
     expect process.wait_for_exit(1s) == 0
+  })
+}
+
+test "the operator gets a report so far on request, and the replay goes on" with scenarios {
+  signal = each(SignalKind.usr1, SignalKind.quit)
+  with_tool(() => {
+    process = start_command("--hiccups 0 ash elm")
+    scenarios.wait(1s)
+    process.signal(signal)
+    scenarios.wait(3s)
+    process.signal(signal)
+    expect process.wait_for_exit(1m) == 0
+
+    [_, first, second] =
+      process.stdout().split_text("== So far ==\n").list() else panic("expected two reports so far")
+    expect first.contains(
+      "web       0  0.000000  0.000000  0.000000       -  runnable since 10.000000\n"
+    )
+    expect first.ends_with("4 placed, 0 not placed, 0 repeats ignored\n\n")
+    expect second.contains(
+      "web       0  2.000000  0.000000  0.000000   100.0  running since 12.000000\n"
+    )
+    expect second.ends_with("{both_hosts}7 placed, 0 not placed, 0 repeats ignored\n")
+  })
+}
+
+test "the replay stops if a report so far can't be written" with scenarios {
+  with_tool(() => {
+    process = start_command("ash")
+    process.close_output()
+    scenarios.wait(1s)
+    process.signal(:usr1)
+    expect process.wait_for_exit(1s) == 3
   })
 }
 

@@ -19,8 +19,9 @@ test "transitions arrive at the recorded pace, from each host's own start" {
   with Accountant = mailbox.new() {
     tasks.cancel_when(
       () => mailbox.serve(Accountant, request => {
-        arrivals.push(((Clock.monotonic() - began) * speed, request.transition.time / 1_000_000))
-        :entered
+        :record(_, transition) = request else panic("runners only record")
+        arrivals.push(((Clock.monotonic() - began) * speed, transition.time / 1_000_000))
+        :receipt(:entered)
       }),
       () => run_all(runners),
     )

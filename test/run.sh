@@ -35,3 +35,13 @@ expect_text err 'no such file or folder'
 
 expect_exit 0 "$PROGRAM" --help
 expect_text out usage
+
+# The operator asks for a report. The trace is a pipe, so once it's written, the program has started.
+mkfifo pipe
+"$PROGRAM" pipe > out &
+replay=$!
+printf '0 ash web 0 1 halted runnable\n3 ash web 0 2 runnable running\n' > pipe
+kill -USR1 "$replay"
+wait "$replay"
+expect_text out '== So far =='
+expect_text out '3.000000  0.000000  0.000000   100.0'
