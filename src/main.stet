@@ -1,7 +1,7 @@
 // steal-ledger [OPTIONS] TRACE...
 import cli
 import io
-import sockets { SignalQueue }
+import sockets { SignalQueue, Signals }
 import system
 import tasks
 import server/mailbox
@@ -86,8 +86,12 @@ fn run(options: Options, asks: SignalQueue) -> u8 {
   runners = runner.plan(read_traces(options.traces), pace)
   layout = Layout { longest: options.longest, has_windows: options.show_windows }
   var books = Books.new(options.window.micros())
-  replay(runners, edit books, layout, asks)
-  print_report("== Final ==\n{report.render(books, layout)}")
+  (_, stopped_by) =
+    sockets.until_signal([:int, :term], 5s, () => { replay(runners, edit books, layout, asks) })
+
+  heading = if stopped_by is none { "Final" } else { "Stopped early" }
+  print_report("== {heading} ==\n{report.render(books, layout)}")
+  if stopped_by is some(signal) { Signals.exit_with_signal(signal) }
   if books.unplaced_count() == 0 { 0 } else { 1 }
 }
 

@@ -124,6 +124,18 @@ test "the replay stops if a report so far can't be written" with scenarios {
   })
 }
 
+test "a replay that's stopped prints what it has, and ends by the signal" with scenarios {
+  (signal, exit_code) = each((SignalKind.int, 130), (SignalKind.term, 143))
+  with_tool(() => {
+    process = start_command("--hiccups 0 ash elm")
+    scenarios.wait(3s)
+    process.signal(signal)
+    expect process.wait_for_exit(1s) == exit_code
+    expect process.stdout().starts_with("== Stopped early ==\n")
+    expect process.stdout().ends_with("\n6 placed, 0 not placed, 0 repeats ignored\n")
+  })
+}
+
 test "the options choose what's listed" with scenarios {
   with_tool(() => {
     text = run_command("--longest 0 --show-windows --window 4s ash").stdout
