@@ -134,7 +134,8 @@ fn explain(contradiction: Contradiction) -> Text {
 }
 
 fn tally(books: Books) -> Text {
-  "{books.placed_count()} placed, {books.unplaced_count()} not placed, {books.repeats.with_noun("repeat", "repeats")} ignored\n"
+  repeats = if books.repeats == 1 { "1 repeat" } else { "{books.repeats} repeats" }
+  "{books.placed_count()} placed, {books.unplaced_count()} not placed, {repeats} ignored\n"
 }
 
 type Column = left(Text) | right(Text)

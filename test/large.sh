@@ -1,0 +1,21 @@
+#!/bin/sh
+# Replays a million transitions of 10,000 vCPUs on ten hosts, with many hiccups.
+set -eu
+
+# Each vCPU waits for 1 ms and runs for 1 ms, 50 times, but its last run has no end.
+awk 'BEGIN {
+  for (number = 1; number <= 100; number++)
+    for (i = 0; i < 10000; i++)
+      printf "0.%03d host%d guest%d %d %d %s\n", number, i % 10, i / 40, i / 10 % 4, number,
+        (number % 2 ? "running runnable" : "runnable running") > ("trace" i % 10)
+}'
+"$PROGRAM" --hiccups 30 trace? > out
+
+expect_count() {
+  count=$(grep -cE -- "$2" out || true)
+  [ "$count" = "$1" ] || { echo "expected $1 lines like '$2', but got $count"; exit 1; }
+}
+
+expect_count 10000 ' [0-3]  0\.050000  0\.049000  0\.000000    50\.5  running since 0\.100000$'
+expect_count 2500 ' 4  0\.200000  0\.196000  0\.000000    50\.5$'
+expect_count 1 '^1000000 placed, 0 not placed, [0-9]+ repeats ignored$'
