@@ -1,0 +1,115 @@
+// Compares the whole program with the spec's words, on generated traces.
+import server/scenarios { run_command }
+import ./main
+import ./transition { State }
+
+// In the order of the report.
+table Cpu   | guest: Str | index: Int {
+  ash_db    | "ash db"   | 0
+  ash_web_0 | "ash web"  | 0
+  ash_web_1 | "ash web"  | 1
+  elm_web   | "elm web"  | 0
+}
+
+type Few = Int where 0 <= it <= 5
+
+// Returns the report on these lines of trace.
+fn replay(lines: [Text], seed: u8) -> Text {
+  var output = ""
+  scenarios.run(main.main, autostart: false, files: [("trace", lines.join("\n"))], () => {
+    output = run_command("--speed 100 --hiccups 50 --seed {seed} --longest 3 trace").stdout
+  })
+
+  output
+}
+
+// Returns the rows of one table, with single spaces, and without the columns after `width`.
+fn rows(report: Str, title: Str, width: Size) -> List<Text> {
+  (_, some(rest)) = report.cut_text("{title}\n") else return []
+  (table, _) = rest.cut_text("\n\n")
+  table.lines().list()[1..].map(row => row.words().list().first_items(width).join(" "))
+}
+
+// A scheduler that writes its trace, and also notes each vCPU's state in every second.
+data Scheduler { lines: List<Text> = [], seconds: Map<Cpu, List<State>> = Map() }
+
+// Each step leaves one vCPU in its state for some seconds, and then moves it to another.
+fn schedule(steps: [(Cpu, Few, Bool)]) -> Scheduler {
+  var scheduler = Scheduler {}
+  for cpu in Cpu.all {
+    var state = State.halted, seconds = List<State>()
+    for i, (_, length, goes_first_way) in steps.filter(step => step.0 == cpu) {
+      if i > 0 { seconds.extend(List.filled(length + 1, state)) }
+      next = [State.runnable, State.running, State.halted].filter(
+        other => other != state
+      )[if goes_first_way { 0 } else { 1 }]
+      scheduler.lines.push(
+        "{seconds.size} {cpu.guest} {cpu.index} {i + 1} {state.name} {next.name}"
+      )
+      scheduler.seconds[cpu] = seconds
+      state = next
+    }
+  }
+
+  scheduler
+}
+
+fn times(seconds: [State]) -> Text {
+  [State.runnable, State.running, State.halted]
+    .map(state => "{seconds.count(one => one == state)}.000000")
+    .join(" ")
+}
+
+fn longest_waits(scheduler: Scheduler) -> List<Text> {
+  var waits = List<(Int, Text)>()
+  for cpu, seconds in scheduler.seconds {
+    var start = 0
+    for stretch in seconds.chunks_by(state => state) {
+      end = start + stretch.size
+      if stretch[0] == :runnable {
+        waits.push(
+          (
+            stretch.size,
+            "{cpu.guest} {cpu.index} {start}.000000 {end}.000000 {stretch.size}.000000",
+          )
+        )
+      }
+
+      start = end
+    }
+  }
+
+  waits.sorted_by(wait => -wait.0).first_items(3).map(wait => wait.1)
+}
+
+test "the report agrees with a count of each second" (steps: List<(Cpu, Few, Bool)>, seed: u8)
+    with scenarios {
+  scheduler = schedule(steps)
+  report = replay(scheduler.lines.reversed(), seed)
+  cpus = scheduler.seconds.keys()
+  expect rows(report, "Seconds per vCPU", 6)
+    == cpus.map(cpu => "{cpu.guest} {cpu.index} {times(scheduler.seconds[cpu])}")
+  expect rows(report, "Seconds per guest", 6)
+    == cpus.chunks_by(cpu => cpu.guest).list().map(members => {
+      "{members[0].guest} {members.size} {times(members.flat_map(cpu => scheduler.seconds[cpu]))}"
+    })
+
+  expect rows(report, "Longest steal intervals", 6) == longest_waits(scheduler)
+  expect report.contains("\n{steps.size} placed, 0 not placed, ")
+}
+
+test "however little sense a trace makes, each different line is placed or listed" (
+  steps: List<(Cpu, Few, Few, State, State)>,
+  seed: u8,
+) with scenarios {
+  var lines = List<Text>(), unlisted = Set<Text>()
+  for (cpu, number, time, from, to) in steps {
+    lines.push("{time} {cpu.guest} {cpu.index} {number + 1} {from.name} {to.name}")
+    unlisted.add("{cpu.guest} {cpu.index} {number + 1} {time}.000000 {from.name} {to.name}")
+  }
+
+  report = replay(lines, seed)
+  listed = rows(report, "Transitions that couldn't be placed", 7)
+  for row in listed { expect unlisted.swap_remove(row) }
+  expect report.contains("\n{unlisted.size} placed, {listed.size} not placed, ")
+}
