@@ -12,3 +12,13 @@
 3. Each steal interval is counted exactly once, in whatever order its transitions arrive.
 4. In a closed window, a vCPU's steal, running and halted time add up to exactly the window's length. Steal never exceeds wall time.
 5. No transition is silently dropped. Each is placed, or is reported as held or as a contradiction.
+
+## Other rules
+- A malformed line stops the command before the replay, and is named by file and line.
+- The hosts' clocks needn't agree. Each host's replay starts from its own earliest transition.
+- A hiccup loses a report or its receipt, and the runner retries 50 ms later on the trace's clock. Later transitions don't wait for it.
+- Time before a vCPU's first transition and after its last isn't counted. So a wait that's still going on shows only as "runnable since".
+- If two different transitions have one number, the first to arrive stands, and the other is reported. Hiccups can change which is first.
+- STEAL% is steal's share of the counted time, which includes halted time.
+- A steal interval of no length isn't listed. Those of equal length are listed by vCPU, and then by time.
+- Windows begin at multiples of their length. One is cut short where counting begins or breaks off, and a run of whole windows within one interval is listed as one row.
