@@ -1,6 +1,7 @@
 // These tests run the real main on a simulated machine.
 import unix { SignalKind }
 import server/scenarios { CommandResult, run_command, start_command }
+import ./helpers { traces_of }
 
 const ash = """
   10 ash web 0 1 halted runnable
@@ -111,6 +112,78 @@ test "the operator gets a report so far on request, and the replay goes on" with
       "web       0  2.000000  0.000000  0.000000   100.0  running since 12.000000\n"
     )
     expect second.ends_with("{both_hosts}7 placed, 0 not placed, 0 repeats ignored\n")
+  })
+}
+
+const short_run = """
+  10.00 ash web 0 1 halted runnable
+  11.00 ash web 0 2 runnable running
+  11.01 ash web 0 3 running runnable
+  13.00 ash web 0 4 runnable running
+  """
+
+// Returns a seed at which the only hiccups lose number 2 twice, so that number 3 overtakes it.
+fn seed_that_opens_a_gap() -> Int {
+  for seed in 0..10_000 {
+    deliveries = runner.plan(traces_of(short_run), Pace { hiccups: 50, seed })[0].deliveries
+    arrivals = deliveries.map(delivery => (delivery.transition.number, delivery.due))
+    if arrivals == [(1, 0ms), (3, 1010ms), (2, 1100ms), (4, 3s)] { return seed }
+  }
+
+  panic("about one seed in 256 does that")
+}
+
+test "a report so far lists a held transition, and counts it once the gap is filled"
+    with scenarios {
+  seed = seed_that_opens_a_gap()
+  scenarios.run(main, autostart: false, files: [("trace", short_run)], () => {
+    process = start_command("--hiccups 50 --seed {seed} trace")
+    scenarios.wait(1055ms)
+    process.signal(:usr1)
+    scenarios.wait(1s)
+    process.signal(:usr1)
+    expect process.wait_for_exit(1m) == 0
+
+    (so_far, some(final)) = process.stdout().cut_text("== Final ==\n") else panic("no final report")
+    expect so_far == """
+      == So far ==
+      Seconds per vCPU
+      HOST  GUEST  VCPU     STEAL   RUNNING    HALTED  STEAL%  LAST STATE
+      ash   web       0  0.000000  0.000000  0.000000       -  runnable since 10.000000
+
+      Seconds per guest
+      HOST  GUEST  VCPUS     STEAL   RUNNING    HALTED  STEAL%
+      ash   web        1  0.000000  0.000000  0.000000       -
+
+      Longest steal intervals: none
+
+      Transitions that couldn't be placed
+      HOST  GUEST  VCPU  NUMBER       TIME  FROM     TO        WHY
+      ash   web       0       3  11.010000  running  runnable  held: number 2 hasn't arrived
+
+      1 placed, 1 not placed, 0 repeats ignored
+
+      == So far ==
+      Seconds per vCPU
+      HOST  GUEST  VCPU     STEAL   RUNNING    HALTED  STEAL%  LAST STATE
+      ash   web       0  1.000000  0.010000  0.000000    99.0  runnable since 11.010000
+
+      Seconds per guest
+      HOST  GUEST  VCPUS     STEAL   RUNNING    HALTED  STEAL%
+      ash   web        1  1.000000  0.010000  0.000000    99.0
+
+      Longest steal intervals
+      HOST  GUEST  VCPU      START        END     STEAL
+      ash   web       0  10.000000  11.000000  1.000000
+
+      Transitions that couldn't be placed: none
+
+      3 placed, 0 not placed, 0 repeats ignored
+
+
+      """
+    expect final.contains("0  2.990000  0.010000  0.000000    99.7  running since 13.000000\n")
+    expect final.ends_with("\n4 placed, 0 not placed, 0 repeats ignored\n")
   })
 }
 
