@@ -19,6 +19,40 @@ pub type Account { pub readonly entries: List<Entry> = [], pub readonly timeline
   claim @timeline.totals.running == time_in(:running, @entries)
   claim @timeline.totals.halted == time_in(:halted, @entries)
 
+  // A window begins and ends at multiples of the length, or else where counting begins or breaks
+  // off.
+  claim every window in @timeline.closed {
+    (window.start % @timeline.window_length == 0 or begins_at(window.start, @entries))
+      and (window.end % @timeline.window_length == 0 or breaks_off_at(window.end, @entries))
+  }
+  claim @timeline.open.start % @timeline.window_length == 0
+    or begins_at(@timeline.open.start, @entries)
+  claim is_counting(@entries)
+    or @timeline.open.end == 0
+    or breaks_off_at(@timeline.open.end, @entries)
+
+spec fn is_counting(entries: [Entry]) -> Bool {
+  entries.last() is some(last) and last.contradiction is none
+}
+
+// Counting begins at a placed transition that's the first, or that follows a contradiction.
+spec fn begins_at(time: Int, entries: [Entry]) -> Bool {
+  any i, entry in entries {
+    entry.contradiction is none
+      and entry.transition.time == time
+      and (i == 0 or entries[i - 1].contradiction is not none)
+  }
+}
+
+// It breaks off at a placed transition that's followed by a contradiction.
+spec fn breaks_off_at(time: Int, entries: [Entry]) -> Bool {
+  any i in 1..entries.size {
+    entries[i].contradiction is not none
+      and entries[i - 1].contradiction is none
+      and entries[i - 1].transition.time == time
+  }
+}
+
 // An interval lies between two consecutive transitions, neither of which is a contradiction.
 spec fn time_in(state: State, entries: [Entry]) -> Int {
   if entries.size < 2 { return 0 }
@@ -33,6 +67,8 @@ spec fn time_in(state: State, entries: [Entry]) -> Int {
 }
 
 pub fn Account.new(window_length: WindowLength) -> Account {
+  claim result.entries.is_empty() and result.timeline.window_length == window_length
+
   Account { timeline: Timeline.new(window_length) }
 }
 
@@ -55,6 +91,7 @@ pub fn Account.enter(edit self, transition: Transition) {
   require transition.number == @next_number()
   claim @entries.size == (old @entries).size + 1 and @entries[..@entries.size - 1] == old @entries
   claim @entries[@entries.size - 1].transition == transition
+  claim @timeline.window_length == old @timeline.window_length
 
   // A transition is placed if and only if it fits what's known.
   claim (@entries[@entries.size - 1].contradiction is none)

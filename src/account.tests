@@ -52,6 +52,20 @@ test "time that was counted isn't counted again when the clock goes back" {
   expect account.timeline.totals == Totals { steal: 10 }
 }
 
+test "a window is cut short only where counting begins or breaks off" {
+  account = account_of([
+    (30, :halted, :runnable),
+    (120, :runnable, :running),
+    (130, :halted, :runnable),
+    (150, :runnable, :running),
+    (170, :running, :halted),
+    (210, :halted, :runnable),
+  ])
+  windows = account.timeline.closed + [account.timeline.open]
+  expect windows.map(window => (window.start, window.end))
+    == [(30, 100), (100, 120), (150, 200), (200, 210)]
+}
+
 test "a transition has to change the state" {
   expect account_of([(10, :halted, :halted)]).contradictions() == [Contradiction.no_change]
 }

@@ -4,10 +4,12 @@ import ./timeline { WindowLength }
 import ./transition { Transition, VcpuId }
 
 pub type Books {
-  window_length: WindowLength,
+  pub readonly window_length: WindowLength,
   pub readonly ledgers: Map<VcpuId, Ledger> = Map(),
   pub readonly repeats: Int = 0,
 }
+  claim every _, one in @ledgers { one.account.timeline.window_length == @window_length }
+  claim every method { @window_length == old @window_length }
 
 pub fn Books.new(window_length: WindowLength) -> Books { Books { window_length } }
 

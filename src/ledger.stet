@@ -59,6 +59,8 @@ pub fn Ledger.record(edit self, arrival: Transition) -> Receipt {
         and (arrival.number <= (old @account).entries.size or (old @held).has(arrival.number)))
   }
 
+  claim @account.timeline.window_length == old @account.timeline.window_length
+
   if @conflicts.has(arrival) { return :repeated }
   if @numbered(arrival.number) is some(first) {
     if first == arrival { return :repeated }

@@ -31,6 +31,13 @@ type Window = Duration where 1us <= it <= 100_000_000_000s, "must be from 1us to
 
 type Failure = bad_trace(Text) | output_lost(Text)
 
+// Every report, so far or final, has windows of the length that the command line gave.
+claim before report.render(books, _) {
+  any cli.read<Options>(_, _, _, _, _) returned options {
+    books.window_length == options.window.micros()
+  }
+}
+
 fn read_traces(files: [cli.File]) -> Traces {
   var traces = Traces.new()
   for file in files {
