@@ -1,5 +1,5 @@
 // Takes one vCPU's transitions in the order of their numbers, and counts the time between them.
-import ./timeline { Timeline, WindowLength }
+import ./timeline { Timeline, Window, WindowLength }
 import ./transition { Micros, State, Transition }
 
 pub type Contradiction = no_change | goes_back(known_until: Micros) | wrong_state(known: State)
@@ -19,7 +19,7 @@ pub type Account { pub readonly entries: List<Entry> = [], pub readonly timeline
   claim @timeline.totals.running == time_in(:running, @entries)
   claim @timeline.totals.halted == time_in(:halted, @entries)
 
-  // A window begins and ends at multiples of the length, or else where counting begins or breaks
+  // A window begins and ends at multiples of the length, or where counting begins or breaks
   // off.
   claim every window in @timeline.closed {
     (window.start % @timeline.window_length == 0 or begins_at(window.start, @entries))
@@ -30,6 +30,34 @@ pub type Account { pub readonly entries: List<Entry> = [], pub readonly timeline
   claim is_counting(@entries)
     or @timeline.open.end == 0
     or breaks_off_at(@timeline.open.end, @entries)
+
+  // Each window shows the time that was spent between its own start and end.
+  claim every window in @timeline.closed { shows_its_time(window, @entries) }
+  claim shows_its_time(@timeline.open, @entries)
+  claim is_counted_by(@timeline.open.end, @entries)
+
+// True if no placed transition is later than `time`.
+spec fn is_counted_by(time: Int, entries: [Entry]) -> Bool {
+  every entry in entries {
+    entry.contradiction is not none or entry.transition.time <= time
+  }
+}
+
+spec fn shows_its_time(window: Window, entries: [Entry]) -> Bool {
+  window.totals.steal == time_between(window.start, window.end, :runnable, entries)
+    and window.totals.running == time_between(window.start, window.end, :running, entries)
+    and window.totals.halted == time_between(window.start, window.end, :halted, entries)
+}
+
+// Adds up the part of each interval that lies between `start` and `end`.
+spec fn time_between(start: Int, end: Int, state: State, entries: [Entry]) -> Int {
+  if entries.size < 2 { return 0 }
+  first = entries[entries.size - 2]
+  second = entries[entries.size - 1]
+  overlap = max(min(second.transition.time, end) - max(first.transition.time, start), 0)
+  time_between(start, end, state, entries[..entries.size - 1])
+    + (if is_interval(state, first, second) { overlap } else { 0 })
+}
 
 spec fn is_counting(entries: [Entry]) -> Bool {
   entries.last() is some(last) and last.contradiction is none
@@ -54,16 +82,20 @@ spec fn breaks_off_at(time: Int, entries: [Entry]) -> Bool {
 }
 
 // An interval lies between two consecutive transitions, neither of which is a contradiction.
+spec fn is_interval(state: State, first: Entry, second: Entry) -> Bool {
+  first.contradiction is none
+    and second.contradiction is none
+    and first.transition.to == state
+    and second.transition.from == state
+}
+
 spec fn time_in(state: State, entries: [Entry]) -> Int {
   if entries.size < 2 { return 0 }
   first = entries[entries.size - 2]
   second = entries[entries.size - 1]
-  counts = first.contradiction is none
-    and second.contradiction is none
-    and first.transition.to == state
-    and second.transition.from == state
+  length = second.transition.time - first.transition.time
   time_in(state, entries[..entries.size - 1])
-    + (if counts { second.transition.time - first.transition.time } else { 0 })
+    + (if is_interval(state, first, second) { length } else { 0 })
 }
 
 pub fn Account.new(window_length: WindowLength) -> Account {
@@ -76,6 +108,9 @@ pub fn Account.next_number(self) -> Int { @entries.size + 1 }
 
 // The state is unknown before the first transition, and after a contradiction.
 pub fn Account.state(self) -> State? {
+  claim result
+    == if is_counting(@entries) { some(@entries[@entries.size - 1].transition.to) } else { none }
+
   last = try @entries.last()
   if last.contradiction is none { last.transition.to } else { none }
 }
@@ -109,6 +144,25 @@ pub fn Account.enter(edit self, transition: Transition) {
   }
 
   @entries.push(Entry { transition, contradiction })
+  prove every window in @timeline.closed { shows_its_time(window, @entries) } by {
+    nothing_later(window.start, window.end, old @timeline.open.end, old @entries)
+  }
+
+  proof nothing_later(
+    @timeline.open.start,
+    @timeline.open.end,
+    old @timeline.open.end,
+    old @entries,
+  )
+}
+
+// No time has been counted after `now`, so a window gains nothing by reaching past it.
+proof fn nothing_later(start: Int, end: Int, now: Int, entries: [Entry]) {
+  require is_counted_by(now, entries)
+  claim every state: State {
+    time_between(start, end, state, entries)
+      == if start < now { time_between(start, min(end, now), state, entries) } else { 0 }
+  }
 }
 
 // Returns the intervals that make up the steal time, earliest first.

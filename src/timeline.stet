@@ -38,6 +38,16 @@ spec fn Window.is_uniform_run(self, length: WindowLength) -> Bool {
     and max(@totals.steal, max(@totals.running, @totals.halted)) == @end - @start
 }
 
+// True if it's `open` or a later window, and all of its time since `open` ended was spent in
+// `state`.
+pub spec fn Window.continues(self, open: Window, state: State) -> Bool {
+  if @start == open.start {
+    open.end <= @end and @totals.has_added(open.totals, state, @end - open.end)
+  } else {
+    open.end <= @start and @totals.has_added(Totals {}, state, @end - @start)
+  }
+}
+
 fn Window.empty(at: Micros) -> Window { Window { start: at, end: at, totals: Totals {} } }
 
 fn Window.extend(edit self, state: State, until: Micros) {
@@ -94,6 +104,10 @@ pub fn Timeline.spend(edit self, state: State, until: Micros) {
   }
 
   claim @open.start == old @open.start or @open.start % @window_length == 0
+
+  // Each window gets the part of the time that lies within it.
+  claim every i in (old @closed).size..@closed.size { @closed[i].continues(old @open, state) }
+  claim @open.continues(old @open, state)
 
   next_boundary = @now() - @now() % @window_length + @window_length
   if next_boundary <= until {
