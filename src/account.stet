@@ -156,6 +156,25 @@ pub fn Account.enter(edit self, transition: Transition) {
   )
 }
 
+// Only proofs call this, since a claim can't call a method that edits its receiver.
+fn Account.after(self, transition: Transition) -> Account? {
+  if transition.number != @next_number() { return none }
+  var next = copy self
+  next.enter(transition)
+  next
+}
+
+// The account that these entries' transitions make when they're entered in order.
+pub spec fn replayed(window_length: WindowLength, entries: [Entry]) -> Account? {
+  last = entries.last() else return Account.new(window_length)
+  (try replayed(window_length, entries[..entries.size - 1])).after(last.transition)
+}
+
+pub proof fn same_transitions_replay_alike(window_length: WindowLength, a: [Entry], b: [Entry]) {
+  require a.size == b.size and every i, entry in a { entry.transition == b[i].transition }
+  claim replayed(window_length, a) == replayed(window_length, b)
+}
+
 // No time has been counted after `now`, so a window gains nothing by reaching past it.
 proof fn nothing_later(start: Int, end: Int, now: Int, entries: [Entry]) {
   require is_counted_by(now, entries)

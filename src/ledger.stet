@@ -21,6 +21,18 @@ pub type Ledger {
     transition.number == number and number > @account.entries.size + 1
   }
 
+  // A conflict's number belongs to a different transition.
+  claim every rival in @conflicts {
+    if rival.number <= @account.entries.size {
+      @account.entries[rival.number - 1].transition != rival
+    } else {
+      @held.get(rival.number) is some(first) and first != rival
+    }
+  }
+
+  // The account depends only on the transitions in it, and not on when they arrived.
+  claim account.replayed(@account.timeline.window_length, @account.entries) == @account
+
 pub fn Ledger.new(window_length: WindowLength) -> Ledger {
   Ledger { account: Account.new(window_length) }
 }
@@ -85,4 +97,55 @@ pub fn Ledger.record(edit self, arrival: Transition) -> Receipt {
   }
 
   :entered
+}
+
+pub spec fn Ledger.has_distinct_numbers(self) -> Bool {
+  every one: Transition {
+    every other: Transition {
+      if @has(one) and @has(other) and one.number == other.number { one == other }
+    }
+  }
+}
+
+// Two ledgers that were given the same transitions are equal, whatever the order and however often
+// each arrived, unless two different transitions share a number.
+pub proof fn order_makes_no_difference(a: Ledger, b: Ledger) {
+  require a.account.timeline.window_length == b.account.timeline.window_length
+  require every transition: Transition { a.has(transition) == b.has(transition) }
+  require a.has_distinct_numbers() and b.has_distinct_numbers()
+  claim a == b
+
+  is_contained(a, b)
+  is_contained(b, a)
+  account.same_transitions_replay_alike(
+    a.account.timeline.window_length, a.account.entries, b.account.entries,
+  )
+}
+
+// If `b` has all that `a` has, it has entered at least as much, and has whatever `a` holds.
+proof fn is_contained(a: Ledger, b: Ledger) {
+  require every transition: Transition {
+    if a.has(transition) { b.has(transition) }
+  }
+
+  require b.has_distinct_numbers()
+  claim b.conflicts.is_empty()
+  claim a.account.entries.size <= b.account.entries.size
+  claim every i, entry in a.account.entries { b.account.entries[i].transition == entry.transition }
+  claim every number, transition in a.held {
+    number <= b.account.entries.size or b.held.get(number) == transition
+  }
+
+  prove every rival in b.conflicts { false } by {
+    prove b.has(rival)
+    prove b.numbered(rival.number) is some(first) and b.has(first)
+  }
+
+  prove every entry in a.account.entries { b.has(entry.transition) }
+
+  if b.account.entries.size < a.account.entries.size {
+    prove b.has(a.account.entries[b.account.entries.size].transition)
+  }
+
+  prove every _, transition in a.held { b.has(transition) }
 }

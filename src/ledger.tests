@@ -1,3 +1,4 @@
+import ./account { Contradiction }
 import ./timeline { Totals }
 import ./transition { State }
 
@@ -50,10 +51,13 @@ test "the highest number is simply held" {
 }
 
 // `picks` chooses which transitions arrive first, with gaps and repeats. Then all of them arrive.
-test "the order of arrival makes no difference" (steps: List<(u8, State, State)>, picks: List<u8>) {
+test "the order of arrival makes no difference" (
+  steps: List<(u8, Bool, State, State)>,
+  picks: List<u8>,
+) {
   var trace = List<Transition>(), time = 0, in_order = Ledger.new(100)
-  for i, (gap, from, to) in steps {
-    time += gap
+  for i, (gap, goes_back, from, to) in steps {
+    time = if goes_back { max(time - gap, 0) } else { time + gap }
     trace.push(Transition { number: i + 1, time, from, to })
     _ = in_order.record(trace[i])
   }
@@ -65,4 +69,13 @@ test "the order of arrival makes no difference" (steps: List<(u8, State, State)>
 
   for arrival in trace.reversed() { _ = shuffled.record(arrival) }
   expect shuffled == in_order
+}
+
+test "a time that goes back is refused in its turn, in every order of arrival" {
+  var waiting: List<Transition> = [wakes, runs, Transition { ..is_preempted, time: 12 }, runs_again]
+  var ledger = Ledger.new(100)
+  while not waiting.is_empty() { _ = ledger.record(waiting.remove(each(0..waiting.size))) }
+  expect ledger.account.entries.map(entry => entry.contradiction)
+    == [none, none, some(Contradiction.goes_back(13)), none]
+  expect ledger.account.timeline.totals == Totals { steal: 3 }
 }
