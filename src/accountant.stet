@@ -12,14 +12,48 @@ pub shared port Accountant = mailbox.Mailbox<Request, Reply>
 
 // Handles requests in order of arrival, until the task is canceled.
 pub fn serve(edit books: Books) {
+  // The books end up with what they had and what was handled, and nothing else.
+  claim every vcpu: VcpuId {
+    every transition: Transition {
+      books.has(vcpu, transition)
+        == ((old books).has(vcpu, transition)
+          or any handle(_, request) returned _ { request == :record(vcpu, transition) })
+    }
+  }
+
   mailbox.serve(Accountant, request => handle(edit books, request))
 }
 
 pub fn handle(edit books: Books, request: Request) -> Reply {
+  claim match request {
+    :record(vcpu, transition) =>
+      result is :receipt(receipt) and is_recorded(books, old books, vcpu, transition, receipt)
+    :report(layout) => identical(books, old books)
+      and result is :report(text)
+      and text == report.render(books, layout)
+  }
+
   match request {
     :record(vcpu, transition) => :receipt(books.record(vcpu, transition))
     :report(layout) => :report(report.render(books, layout))
   }
+}
+
+// The books gain the transition and lose nothing. Only one that's next in order changes an account,
+// and then only its own vCPU's.
+spec fn is_recorded(
+  books: Books,
+  before: Books,
+  vcpu: VcpuId,
+  transition: Transition,
+  receipt: Receipt,
+) -> Bool {
+  books.has_gained(before, vcpu, transition)
+    and receipt == before.ledger_of(vcpu).receipt_for(transition)
+    and every other: VcpuId {
+      (other == vcpu and receipt == :entered)
+        or identical(books.ledger_of(other).account, before.ledger_of(other).account)
+    }
 }
 
 // These calls fail only if the caller is canceled or the accountant has stopped.

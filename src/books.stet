@@ -11,7 +11,31 @@ pub type Books {
   claim every _, one in @ledgers { one.account.timeline.window_length == @window_length }
   claim every method { @window_length == old @window_length }
 
+  // A vCPU has no ledger until one of its transitions has arrived.
+  claim every _, one in @ledgers {
+    any transition: Transition { one.has(transition) }
+  }
+
 pub fn Books.new(window_length: WindowLength) -> Books { Books { window_length } }
+
+// The vCPU's ledger, which is empty if none of its transitions has arrived.
+pub spec fn Books.ledger_of(self, vcpu: VcpuId) -> Ledger {
+  @ledgers.get(vcpu) else Ledger.new(@window_length)
+}
+
+pub spec fn Books.has(self, vcpu: VcpuId, transition: Transition) -> Bool {
+  @ledgers.get(vcpu) is some(own) and own.has(transition)
+}
+
+// True if they have this transition and all that `before` had, and nothing else.
+pub spec fn Books.has_gained(self, before: Books, vcpu: VcpuId, arrival: Transition) -> Bool {
+  every owner: VcpuId {
+    every transition: Transition {
+      @has(owner, transition)
+        == (before.has(owner, transition) or (owner == vcpu and transition == arrival))
+    }
+  }
+}
 
 pub fn Books.record(edit self, vcpu: VcpuId, transition: Transition) -> Receipt {
   // The transition reaches its own vCPU's ledger, and no other.
@@ -25,9 +49,43 @@ pub fn Books.record(edit self, vcpu: VcpuId, transition: Transition) -> Receipt 
     identical(@ledgers[vcpu], before)
   }
 
+  // The ledger keeps what it had, and counts nothing until the next transition in order arrives.
+  claim @has_gained(old self, vcpu, transition)
+  claim (old self).ledger_of(vcpu).account.entries.is_prefix_of(@ledgers[vcpu].account.entries)
+  claim result == (old self).ledger_of(vcpu).receipt_for(transition)
+  claim if result != :entered {
+    identical(@ledgers[vcpu].account, (old self).ledger_of(vcpu).account)
+  }
+
+  claim @repeats == old @repeats + (if result == :repeated { 1 } else { 0 })
+
   receipt = @ledgers.get_or_insert(vcpu, Ledger.new(@window_length)).record(transition)
   if receipt == :repeated { @repeats += 1 }
   receipt
+}
+
+// Books that were given the same transitions have equal ledgers, whatever the order and however
+// often each arrived, unless two different transitions of one vCPU share a number.
+pub proof fn order_makes_no_difference(a: Books, b: Books) {
+  require a.window_length == b.window_length
+  require every vcpu: VcpuId {
+    every transition: Transition { a.has(vcpu, transition) == b.has(vcpu, transition) }
+  }
+
+  require every _, one in a.ledgers { one.has_distinct_numbers() }
+  claim a.ledgers == b.ledgers
+
+  prove every vcpu, one in b.ledgers { a.ledgers.has(vcpu) } by {
+    prove every transition: Transition {
+      if one.has(transition) { b.has(vcpu, transition) }
+    }
+  }
+
+  prove every vcpu, one in a.ledgers { b.ledgers.get(vcpu) == one } by {
+    prove every transition: Transition { one.has(transition) == b.has(vcpu, transition) }
+    prove b.ledgers.has(vcpu)
+    ledger.order_makes_no_difference(one, b.ledgers[vcpu])
+  }
 }
 
 pub fn Books.placed_count(self) -> Int {

@@ -37,15 +37,22 @@ pub fn Ledger.new(window_length: WindowLength) -> Ledger {
   Ledger { account: Account.new(window_length) }
 }
 
-// True if the transition is in the account, is held or is listed as a conflict.
-pub spec fn Ledger.has(self, transition: Transition) -> Bool {
+// True if the transition is in the account or is held.
+pub spec fn Ledger.stands(self, transition: Transition) -> Bool {
   @account.entries.get(transition.number - 1)?.transition == transition
     or @held.get(transition.number) == transition
-    or @conflicts.has(transition)
+}
+
+pub spec fn Ledger.has(self, transition: Transition) -> Bool {
+  @stands(transition) or @conflicts.has(transition)
 }
 
 // Returns the transition that was the first to arrive with this number.
 pub fn Ledger.numbered(self, number: Number) -> Transition? {
+  claim every first: Transition {
+    (result == first) == (first.number == number and @stands(first))
+  }
+
   if number < @account.next_number() {
     @account.entries[number - 1].transition
   } else {
@@ -53,7 +60,16 @@ pub fn Ledger.numbered(self, number: Number) -> Transition? {
   }
 }
 
+// What happens to a transition that arrives now.
+pub spec fn Ledger.receipt_for(self, arrival: Transition) -> Receipt {
+  if @has(arrival) { return :repeated }
+  if arrival.number <= @account.entries.size or @held.has(arrival.number) { return :conflict }
+  if arrival.number == @account.entries.size + 1 { :entered } else { :held }
+}
+
 pub fn Ledger.record(edit self, arrival: Transition) -> Receipt {
+  claim result == (old self).receipt_for(arrival)
+
   // Nothing is dropped, now or by a later call, and nothing is made up.
   claim every other: Transition { @has(other) == (other == arrival or (old self).has(other)) }
 
@@ -63,6 +79,12 @@ pub fn Ledger.record(edit self, arrival: Transition) -> Receipt {
 
   // Nothing is counted until the next transition in order arrives.
   claim if arrival.number != (old @account).entries.size + 1 { identical(@account, old @account) }
+
+  // What was entered stays as it was, and the first to arrive with a number keeps it.
+  claim (old @account.entries).is_prefix_of(@account.entries)
+  claim every first: Transition {
+    if (old self).stands(first) { @stands(first) }
+  }
 
   // A transition is only set aside as a conflict if its number was taken.
   claim every other in @conflicts {
@@ -92,6 +114,11 @@ pub fn Ledger.record(edit self, arrival: Transition) -> Receipt {
     }
 
     invariant every other: Transition { @has(other) == (other == arrival or (old self).has(other)) }
+
+    invariant (old @account.entries).is_prefix_of(@account.entries)
+    invariant every first: Transition {
+      if (old self).stands(first) { @stands(first) }
+    }
 
     @account.enter(waiting)
   }
