@@ -14,6 +14,16 @@ pub type Account { pub readonly entries: List<Entry> = [], pub readonly timeline
     @timeline.open.end == last.transition.time
   }
 
+  // Placed transitions are in order of time, and consecutive ones agree on the state between them.
+  claim every i, entry in @entries {
+    if entry.contradiction is none { is_counted_by(entry.transition.time, @entries[..i]) }
+  }
+  claim every i in 1..@entries.size {
+    if @entries[i - 1].contradiction is none and @entries[i].contradiction is none {
+      @entries[i - 1].transition.to == @entries[i].transition.from
+    }
+  }
+
   // Each interval is counted once, and nothing else is counted.
   claim @timeline.totals.steal == time_in(:runnable, @entries)
   claim @timeline.totals.running == time_in(:running, @entries)
@@ -134,6 +144,15 @@ pub fn Account.enter(edit self, transition: Transition) {
       and transition.time >= (old @timeline).now()
       and ((old self).state() is none or (old self).state() == transition.from))
 
+  // The reason that's given for a contradiction is true.
+  claim match @entries[@entries.size - 1].contradiction {
+    none => true
+    some(:no_change) => transition.from == transition.to
+    some(:goes_back(known_until)) =>
+      transition.time < known_until and known_until == old @timeline.open.end
+    some(:wrong_state(known)) => known != transition.from and (old self).state() == known
+  }
+
   contradiction = @contradiction(transition)
   if contradiction is none {
     if @state() is some(state) {
@@ -184,10 +203,48 @@ proof fn nothing_later(start: Int, end: Int, now: Int, entries: [Entry]) {
   }
 }
 
+// The intervals that were spent runnable, apart from those of no length.
+pub spec fn waits(entries: [Entry]) -> [Interval] {
+  if entries.size < 2 { return [] }
+  first = entries[entries.size - 2]
+  second = entries[entries.size - 1]
+  earlier = waits(entries[..entries.size - 1])
+  if is_interval(:runnable, first, second) and first.transition.time < second.transition.time {
+    earlier + [Interval { start: first.transition.time, end: second.transition.time }]
+  } else {
+    earlier
+  }
+}
+
 // Returns the intervals that make up the steal time, earliest first.
 pub fn Account.steal_intervals(self) -> List<Interval> {
+  claim result == waits(@entries)
+
+  // No steal is left out, and none is listed twice.
+  claim result.sum(interval => interval.end - interval.start) == @timeline.totals.steal
+  claim every interval in result { interval.start < interval.end }
+  claim every i in 1..result.size { result[i - 1].end <= result[i].start }
+
   var intervals = List<Interval>(), runnable_since: Micros? = none
-  for Entry { transition, contradiction } in @entries {
+  for at, Entry { transition, contradiction } in @entries {
+    invariant intervals == waits(@entries[..at])
+    invariant intervals.sum(interval => interval.end - interval.start)
+      == time_in(:runnable, @entries[..at])
+    invariant runnable_since
+      == if is_counting(@entries[..at]) and @entries[at - 1].transition.to == :runnable {
+        some(@entries[at - 1].transition.time)
+      } else {
+        none
+      }
+
+    invariant every interval in intervals { interval.start < interval.end }
+    invariant every i in 1..intervals.size { intervals[i - 1].end <= intervals[i].start }
+    invariant if intervals.last() is some(last) {
+      every i in max(at - 1, 0)..@entries.size {
+        @entries[i].contradiction is not none or last.end <= @entries[i].transition.time
+      }
+    }
+
     is_placed = contradiction is none
     if is_placed and runnable_since is some(start) and start < transition.time {
       intervals.push(Interval { start, end: transition.time })
