@@ -88,7 +88,15 @@ pub proof fn order_makes_no_difference(a: Books, b: Books) {
   }
 }
 
+pub spec fn Books.are_all_placed(self) -> Bool {
+  every _, one in @ledgers {
+    every transition: Transition { not one.is_unplaced(transition) }
+  }
+}
+
 pub fn Books.placed_count(self) -> Int {
+  claim result == @ledgers.values().sum(one => one.placed_count())
+
   var count = 0
   for _, one in @ledgers {
     count += one.account.entries.count(entry => entry.contradiction is none)
@@ -98,10 +106,20 @@ pub fn Books.placed_count(self) -> Int {
 }
 
 pub fn Books.unplaced_count(self) -> Int {
-  var received = 0
-  for _, one in @ledgers {
-    received += one.account.entries.size + one.held.size + one.conflicts.size
+  claim result == @ledgers.values().sum(one => one.unplaced_count())
+  claim (result == 0) == @are_all_placed()
+
+  prove every _, one in @ledgers {
+    (one.unplaced_count() == 0) == every transition: Transition { not one.is_unplaced(transition) }
+  } by {
+    ledger.none_unplaced(one)
   }
 
-  received - @placed_count()
+  var count = 0
+  for _, one in @ledgers {
+    contradictions = one.account.entries.count(entry => entry.contradiction is not none)
+    count += contradictions + one.held.size + one.conflicts.size
+  }
+
+  count
 }

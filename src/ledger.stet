@@ -47,6 +47,36 @@ pub spec fn Ledger.has(self, transition: Transition) -> Bool {
   @stands(transition) or @conflicts.has(transition)
 }
 
+pub spec fn Ledger.is_placed(self, transition: Transition) -> Bool {
+  @account.entries.get(transition.number - 1) is some(entry)
+    and entry.transition == transition
+    and entry.contradiction is none
+}
+
+pub spec fn Ledger.is_unplaced(self, transition: Transition) -> Bool {
+  @has(transition) and not @is_placed(transition)
+}
+
+pub spec fn Ledger.placed_count(self) -> Int {
+  @account.entries.count(entry => entry.contradiction is none)
+}
+
+pub spec fn Ledger.unplaced_count(self) -> Int {
+  @account.entries.count(entry => entry.contradiction is not none) + @held.size + @conflicts.size
+}
+
+pub proof fn none_unplaced(one: Ledger) {
+  claim (one.unplaced_count() == 0)
+    == every transition: Transition { not one.is_unplaced(transition) }
+
+  prove every entry in one.account.entries {
+    entry.contradiction is none or one.is_unplaced(entry.transition)
+  }
+
+  prove every _, transition in one.held { one.is_unplaced(transition) }
+  prove every transition in one.conflicts { one.is_unplaced(transition) }
+}
+
 // Returns the transition that was the first to arrive with this number.
 pub fn Ledger.numbered(self, number: Number) -> Transition? {
   claim every first: Transition {

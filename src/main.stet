@@ -89,6 +89,15 @@ fn print_report(text: Str) {
 
 // Returns the exit code.
 fn run(options: Options, asks: SignalQueue) -> u8 {
+  // The last report is of the books that the replay left, and the code says if all were placed.
+  claim if succeeds {
+    last report.render(reported, _) returned text
+      and last print_report(printed) returned _
+      and printed.ends_with(text)
+      and any replay(_, replayed, _, _) returned _ { identical(replayed, reported) }
+      and result == (if reported.are_all_placed() { 0 } else { 1 })
+  }
+
   pace = Pace { speed: options.speed, hiccups: options.hiccups, seed: options.seed }
   runners = runner.plan(read_traces(options.traces), pace)
   layout = Layout { longest: options.longest, has_windows: options.show_windows }
@@ -108,6 +117,9 @@ fn report_error(exit_code: u8, message: Str) -> u8 {
 }
 
 fn main() -> u8 {
+  claim every run(_, _) returned exit_code { result == exit_code }
+  claim if run failed _ { result == 2 or result == 3 }
+
   options = cli.read<Options>("steal-ledger") catch e { return cli.report(e) }
   sockets.receive_signals([:usr1, :quit], asks => run(options, asks)) catch failure {
     match failure {

@@ -9,6 +9,8 @@ import ./transition { Transition, VcpuId }
 pub data Layout { longest: Size, has_windows: Bool = false }
 
 pub fn render(books: Books, layout: Layout) -> Text {
+  claim result.ends_with(tally(books))
+
   vcpus = books.ledgers.keys().sorted()
   var sections: List<Text> = [vcpu_section(books, vcpus), guest_section(books, vcpus)]
   if layout.has_windows { sections.push(window_section(books, vcpus)) }
@@ -134,6 +136,10 @@ fn explain(contradiction: Contradiction) -> Text {
 }
 
 fn tally(books: Books) -> Text {
+  claim result.starts_with(
+    "{books.placed_count()} placed, {books.unplaced_count()} not placed, {books.repeats} repeat"
+  )
+
   repeats = if books.repeats == 1 { "1 repeat" } else { "{books.repeats} repeats" }
   "{books.placed_count()} placed, {books.unplaced_count()} not placed, {repeats} ignored\n"
 }
