@@ -9,7 +9,11 @@ import ./transition { Transition, VcpuId }
 pub data Layout { longest: Size, has_windows: Bool = false }
 
 pub fn render(books: Books, layout: Layout) -> Text {
+  // Whatever the layout, it ends with the transitions that aren't placed, and then the counts.
   claim result.ends_with(tally(books))
+  claim any unplaced_section(listed, _) returned table {
+    identical(listed, books) and result.contains(table)
+  }
 
   vcpus = books.ledgers.keys().sorted()
   var sections: List<Text> = [vcpu_section(books, vcpus), guest_section(books, vcpus)]
@@ -89,12 +93,10 @@ fn longest_section(books: Books, vcpus: [VcpuId], count: Size) -> Text {
 }
 
 fn unplaced_section(books: Books, vcpus: [VcpuId]) -> Text {
-  var rows = List<List<Text>>()
-  for vcpu in vcpus {
-    for (Transition { number, time, from, to }, why) in unplaced(books.ledgers[vcpu]) {
-      rows.push(vcpu_cells(vcpu) + ["{number}", seconds(time), from.name, to.name, why])
-    }
-  }
+  proved require is_permutation(vcpus, books.ledgers.keys())
+  claim last section(_, _, rows) returned table
+    and result == table
+    and rows == all_unplaced(books, vcpus).map(item => unplaced_row(item))
 
   columns: List<Column> = [
     :right("NUMBER"),
@@ -103,21 +105,112 @@ fn unplaced_section(books: Books, vcpus: [VcpuId]) -> Text {
     :left("TO"),
     :left("WHY"),
   ]
+  rows = all_unplaced(books, vcpus).map(item => unplaced_row(item))
   section("Transitions that couldn't be placed", vcpu_columns + columns, rows)
+}
+
+data Unplaced { vcpu: read VcpuId, transition: Transition, why: Text }
+
+fn unplaced_row(item: Unplaced) -> List<Text> {
+  Transition { number, time, from, to } = item.transition
+  vcpu_cells(item.vcpu) + ["{number}", seconds(time), from.name, to.name, item.why]
+}
+
+// Lists each transition that isn't placed exactly once, and no other.
+fn all_unplaced(books: Books, vcpus: [VcpuId]) -> List<Unplaced> {
+  proved require is_permutation(vcpus, books.ledgers.keys())
+  claim every vcpu: VcpuId {
+    every transition: Transition {
+      result.count(item => item.vcpu == vcpu and item.transition == transition)
+        == if books.ledger_of(vcpu).is_unplaced(transition) { 1 } else { 0 }
+    }
+  }
+
+  claim result.size == books.ledgers.values().sum(one => one.unplaced_count())
+
+  var items = List<Unplaced>()
+  for at, vcpu in vcpus {
+    invariant every owner: VcpuId {
+      every transition: Transition {
+        items.count(item => item.vcpu == owner and item.transition == transition)
+          == if books.ledger_of(owner).is_unplaced(transition) {
+            vcpus[..at].count_of(owner)
+          } else {
+            0
+          }
+      }
+    }
+
+    invariant items.size == vcpus[..at].sum(done => books.ledger_of(done).unplaced_count())
+
+    found = unplaced(books.ledgers[vcpu])
+    more = found.map(((transition, why)) => Unplaced { vcpu, transition, why })
+    prove every owner: VcpuId {
+      every transition: Transition {
+        more.count(item => item.vcpu == owner and item.transition == transition)
+          == if owner == vcpu { found.count(item => item.0 == transition) } else { 0 }
+      }
+    }
+
+    items.append(more)
+  }
+
+  prove every vcpu: VcpuId {
+    vcpus.count_of(vcpu) == if books.ledgers.has(vcpu) { 1 } else { 0 }
+  } by {
+    permutation_count_of(vcpus, books.ledgers.keys(), vcpu)
+  }
+
+  items
 }
 
 // Returns each transition that isn't placed, with the reason, in order of number.
 fn unplaced(ledger: Ledger) -> List<(Transition, Text)> {
+  claim every transition: Transition {
+    result.count(item => item.0 == transition) == if ledger.is_unplaced(transition) { 1 } else { 0 }
+  }
+
+  claim result.size == ledger.unplaced_count()
+
   var found = List<(Transition, Text)>()
-  for entry in ledger.account.entries {
+  for at, entry in ledger.account.entries {
+    invariant found.size
+      == ledger.account.entries[..at].count(done => done.contradiction is not none)
+    invariant every transition: Transition {
+      found.count(item => item.0 == transition)
+        == if ledger.is_unplaced(transition)
+            and ledger.stands(transition)
+            and transition.number <= at {
+              1
+            } else {
+              0
+            }
+    }
+
     if entry.contradiction is some(why) { found.push((entry.transition, explain(why))) }
   }
 
   for _, held in ledger.held {
+    invariant every transition: Transition {
+      found.count(item => item.0 == transition)
+        == if ledger.is_unplaced(transition)
+            and ledger.stands(transition)
+            and not _rest.has(transition.number) {
+              1
+            } else {
+              0
+            }
+    }
+
     found.push((held, "held: number {ledger.account.next_number()} hasn't arrived"))
   }
 
   for rival in ledger.conflicts {
+    invariant every transition: Transition {
+      found.count(item => item.0 == transition)
+        == if ledger.is_unplaced(transition) and not _rest.has(transition) { 1 } else { 0 }
+    }
+
     Transition { time, from, to, .. } =
       ledger.numbered(rival.number) else panic("a conflict's number is taken")
     found.push((rival, "its number was taken by {seconds(time)} {from.name} {to.name}"))
@@ -157,6 +250,11 @@ const time_columns: List<Column> = [
 ]
 
 fn section(title: Str, columns: [Column], take rows: List<List<Text>>) -> Text {
+  // Every row goes into the table, below its headings.
+  claim (old rows).is_empty() or any unicode.format_table(lines, _) returned table {
+    lines.size > 0 and lines[1..] == old rows and result.ends_with(table)
+  }
+
   if rows.is_empty() { return "{title}: none\n" }
 
   rows.insert(0, columns.map(column => match column {
