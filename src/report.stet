@@ -15,6 +15,10 @@ pub fn render(books: Books, layout: Layout) -> Text {
     identical(listed, books) and result.contains(table)
   }
 
+  claim layout.longest == 0 or any longest_section(listed, _, count) returned table {
+    identical(listed, books) and count == layout.longest and result.contains(table)
+  }
+
   vcpus = books.ledgers.keys().sorted()
   var sections: List<Text> = [vcpu_section(books, vcpus), guest_section(books, vcpus)]
   if layout.has_windows { sections.push(window_section(books, vcpus)) }
@@ -76,20 +80,75 @@ fn window_row(vcpu: VcpuId, window: Window, status: Str) -> List<Text> {
 }
 
 fn longest_section(books: Books, vcpus: [VcpuId], count: Size) -> Text {
-  var intervals = List<(read VcpuId, Interval)>()
-  for vcpu in vcpus {
-    for interval in books.ledgers[vcpu].account.steal_intervals() {
-      intervals.push((vcpu, interval))
-    }
+  proved require is_permutation(vcpus, books.ledgers.keys())
+  claim last section(_, _, rows) returned table
+    and result == table
+    and rows == longest(all_waits(books, vcpus), count).map(wait => wait_row(wait))
+
+  rows = longest(all_waits(books, vcpus), count).map(wait => wait_row(wait))
+  section("Longest steal intervals", vcpu_columns + span_columns + [:right("STEAL")], rows)
+}
+
+data Wait { vcpu: read VcpuId, interval: Interval }
+
+fn Wait.length(self) -> Int { @interval.end - @interval.start }
+
+fn wait_row(wait: Wait) -> List<Text> {
+  Interval { start, end } = wait.interval
+  vcpu_cells(wait.vcpu) + [seconds(start), seconds(end), seconds(end - start)]
+}
+
+// Lists every vCPU's steal intervals, in order of vCPU and then of time.
+fn all_waits(books: Books, vcpus: [VcpuId]) -> List<Wait> {
+  proved require is_permutation(vcpus, books.ledgers.keys())
+  claim every vcpu: VcpuId {
+    result.filter(wait => wait.vcpu == vcpu).map(wait => wait.interval)
+      == account.waits(books.ledger_of(vcpu).account.entries)
   }
 
-  // The sort is stable, so ties stay in order of vCPU and then of time.
-  intervals.sort_by_int(((_, interval)) => interval.start - interval.end)
-  rows = intervals.first_items(count).map(((vcpu, Interval { start, end })) => {
-    vcpu_cells(vcpu) + [seconds(start), seconds(end), seconds(end - start)]
-  })
+  var waits = List<Wait>()
+  for at, vcpu in vcpus {
+    invariant every owner: VcpuId {
+      waits.filter(wait => wait.vcpu == owner).map(wait => wait.interval)
+        == if vcpus[..at].has(owner) {
+          account.waits(books.ledger_of(owner).account.entries)
+        } else {
+          []
+        }
+    }
 
-  section("Longest steal intervals", vcpu_columns + span_columns + [:right("STEAL")], rows)
+    intervals = books.ledgers[vcpu].account.steal_intervals()
+    more = intervals.map(interval => Wait { vcpu, interval })
+    prove not vcpus[..at].has(vcpu) by {
+      permutation_distinct(vcpus, books.ledgers.keys(), id => id)
+    }
+
+    prove every owner: VcpuId {
+      more.filter(wait => wait.vcpu == owner).map(wait => wait.interval)
+        == if owner == vcpu { intervals } else { [] }
+    }
+
+    waits.append(more)
+  }
+
+  waits
+}
+
+// Returns the `count` longest, longest first.
+fn longest(take waits: List<Wait>, count: Size) -> List<Wait> {
+  claim result.size == min(count, (old waits).size)
+  claim every i in 1..result.size { result[i - 1].length() >= result[i].length() }
+
+  // None is made up or listed twice, and none that's left out is longer than one that's listed.
+  claim every wait in result { result.count_of(wait) <= (old waits).count_of(wait) }
+  claim every wait in old waits {
+    result.has(wait) or every listed in result { wait.length() <= listed.length() }
+  }
+
+  // The sort is stable, so ties stay in order.
+  waits.sort_by_int(wait => -wait.length())
+  waits.truncate(count)
+  waits
 }
 
 fn unplaced_section(books: Books, vcpus: [VcpuId]) -> Text {
