@@ -58,6 +58,12 @@ spec fn is_recorded(
 
 // These calls fail only if the caller is canceled or the accountant has stopped.
 pub fn record(vcpu: VcpuId, transition: Transition) -> Receipt {
+  claim if succeeds {
+    any mailbox.call<Request, Reply>(_, request, _) returned reply {
+      request == :record(vcpu, transition) and reply == :receipt(result)
+    }
+  }
+
   :receipt(receipt) =
     mailbox.call(Accountant, :record(vcpu, transition)) else panic("a transition gets a receipt")
   receipt

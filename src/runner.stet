@@ -19,9 +19,22 @@ pub data Delivery { due: Duration, transition: Transition }
 
 pub data Runner { vcpu: VcpuId, deliveries: List<Delivery> }
 
+spec fn delivers(deliveries: [Delivery], transitions: [Transition]) -> Bool {
+  every transition in transitions {
+    any delivery in deliveries { delivery.transition == transition }
+  } and every delivery in deliveries { transitions.has(delivery.transition) }
+}
+
 // Makes one runner for each vCPU. The hosts' clocks needn't agree, so each host starts from its own
 // earliest transition.
 pub fn plan(traces: Traces, pace: Pace) -> List<Runner> {
+  // Each vCPU has one runner, which delivers all of its transitions and no others.
+  claim result.map(runner => runner.vcpu) == traces.by_vcpu.keys()
+  claim every runner in result {
+    traces.by_vcpu.get(runner.vcpu) is some(transitions)
+      and delivers(runner.deliveries, transitions)
+  }
+
   var origins = Map<Text, Micros>()
   for vcpu, transitions in traces.by_vcpu {
     for transition in transitions {
@@ -46,10 +59,20 @@ fn schedule(
   pace: Pace,
   edit rng: Rng,
 ) -> List<Delivery> {
+  claim delivers(result, transitions)
+
   var deliveries = List<Delivery>()
-  for transition in transitions {
+  for at, transition in transitions {
+    invariant delivers(deliveries, transitions[..at])
+
     var attempt = (transition.time - origin) * 1us
     while rng.below(100) < pace.hiccups {
+      invariant every done in transitions[..at] {
+        any delivery in deliveries { delivery.transition == done }
+      }
+
+      invariant every delivery in deliveries { transitions[..at + 1].has(delivery.transition) }
+
       // A hiccup loses the report, which then arrives late, or its receipt, so it arrives twice.
       if rng.chance(0.5) {
         deliveries.push(Delivery { due: attempt / pace.speed, transition })
@@ -67,6 +90,11 @@ fn schedule(
 
 // Returns early if the task is canceled.
 pub fn Runner.run(self, began: MonotonicTime) {
+  // It reports its deliveries in order, and skips none.
+  claim before accountant.record(vcpu, transition) {
+    vcpu == @vcpu and @deliveries.get(accountant.record.calls.size)?.transition == transition
+  }
+
   for Delivery { due, transition } in @deliveries {
     // Each wait is measured from the beginning, so that delays don't add up.
     wait = began + due - Clock.monotonic()
