@@ -41,6 +41,24 @@ fn busy_trace(count: Int) -> Traces {
   traces_of(lines.join("\n"))
 }
 
+test "a runner that's stopped while it waits for a receipt ends quietly" {
+  runners = plan(busy_trace(3), Pace {})
+  var numbers = List<Int>()
+  with Accountant = mailbox.new() {
+    _ = tasks.race(
+      () => {
+        some((_, :record(_, transition))) =
+          mailbox.receive(Accountant) else panic("expected a report")
+        numbers.push(transition.number)
+      },
+      () => run_all(runners),
+    )
+    expect Accountant.try_receive() is none
+  }
+
+  expect numbers == [1]
+}
+
 // Returns each transition's number once, in the order in which they first arrive.
 fn first_arrivals(deliveries: [Delivery]) -> List<Int> {
   var numbers = List<Int>()
