@@ -16,7 +16,11 @@ pub type Books {
     any transition: Transition { one.has(transition) }
   }
 
-pub fn Books.new(window_length: WindowLength) -> Books { Books { window_length } }
+pub fn Books.new(window_length: WindowLength) -> Books {
+  claim result.ledgers.is_empty() and result.repeats == 0 and result.window_length == window_length
+
+  Books { window_length }
+}
 
 // The vCPU's ledger, which is empty if none of its transitions has arrived.
 pub spec fn Books.ledger_of(self, vcpu: VcpuId) -> Ledger {

@@ -34,6 +34,9 @@ pub type Ledger {
   claim account.replayed(@account.timeline.window_length, @account.entries) == @account
 
 pub fn Ledger.new(window_length: WindowLength) -> Ledger {
+  claim result.account.entries.is_empty() and result.held.is_empty() and result.conflicts.is_empty()
+  claim result.account.timeline.window_length == window_length
+
   Ledger { account: Account.new(window_length) }
 }
 
