@@ -227,6 +227,7 @@ pub fn Account.steal_intervals(self) -> List<Interval> {
 
   var intervals = List<Interval>(), runnable_since: Micros? = none
   for at, Entry { transition, contradiction } in @entries {
+    // The list so far is that of the entries so far.
     invariant intervals == waits(@entries[..at])
     invariant intervals.sum(interval => interval.end - interval.start)
       == time_in(:runnable, @entries[..at])
@@ -237,8 +238,6 @@ pub fn Account.steal_intervals(self) -> List<Interval> {
         none
       }
 
-    invariant every interval in intervals { interval.start < interval.end }
-    invariant every i in 1..intervals.size { intervals[i - 1].end <= intervals[i].start }
     invariant if intervals.last() is some(last) {
       every i in max(at - 1, 0)..@entries.size {
         @entries[i].contradiction is not none or last.end <= @entries[i].transition.time

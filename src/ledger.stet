@@ -196,16 +196,11 @@ proof fn is_contained(a: Ledger, b: Ledger) {
     number <= b.account.entries.size or b.held.get(number) == transition
   }
 
-  prove every rival in b.conflicts { false } by {
-    prove b.has(rival)
-    prove b.numbered(rival.number) is some(first) and b.has(first)
-  }
+  // A conflict would share its number with the transition that stands.
+  prove every rival in b.conflicts { false } by { prove b.has(rival) }
 
-  prove every entry in a.account.entries { b.has(entry.transition) }
-
+  // Otherwise `b` would have the transition that's next in order, and not have entered it.
   if b.account.entries.size < a.account.entries.size {
     prove b.has(a.account.entries[b.account.entries.size].transition)
   }
-
-  prove every _, transition in a.held { b.has(transition) }
 }

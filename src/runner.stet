@@ -67,12 +67,6 @@ fn schedule(
 
     var attempt = (transition.time - origin) * 1us
     while rng.below(100) < pace.hiccups {
-      invariant every done in transitions[..at] {
-        any delivery in deliveries { delivery.transition == done }
-      }
-
-      invariant every delivery in deliveries { transitions[..at + 1].has(delivery.transition) }
-
       // A hiccup loses the report, which then arrives late, or its receipt, so it arrives twice.
       if rng.chance(0.5) {
         deliveries.push(Delivery { due: attempt / pace.speed, transition })
