@@ -82,6 +82,8 @@ fn answer_operator(asks: SignalQueue, layout: Layout) -> Failure? {
 }
 
 fn print_report(text: Str) {
+  claim if succeeds { io.printed() == text.bytes }
+
   io.write_stdout(text) catch e {
     fail Failure.output_lost("the output is incomplete: {e.text()}")
   }
@@ -117,6 +119,7 @@ fn report_error(exit_code: u8, message: Str) -> u8 {
 }
 
 fn main() -> u8 {
+  claim run called or cli.read<Options> failed _
   claim every run(_, _) returned exit_code { result == exit_code }
   claim if run failed _ { result == 2 or result == 3 }
 

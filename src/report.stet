@@ -9,7 +9,7 @@ import ./transition { Transition, VcpuId }
 pub data Layout { longest: Size, has_windows: Bool = false }
 
 pub fn render(books: Books, layout: Layout) -> Text {
-  // Whatever the layout, it ends with the transitions that aren't placed, and then the counts.
+  // Whatever the layout, it lists the transitions that aren't placed, and ends with the counts.
   claim result.ends_with(tally(books))
   claim any unplaced_section(listed, _) returned table {
     identical(listed, books) and result.contains(table)
@@ -91,7 +91,7 @@ fn longest_section(books: Books, vcpus: [VcpuId], count: Size) -> Text {
 
 data Wait { vcpu: read VcpuId, interval: Interval }
 
-fn Wait.length(self) -> Int { @interval.end - @interval.start }
+spec fn Wait.length(self) -> Int { @interval.end - @interval.start }
 
 fn wait_row(wait: Wait) -> List<Text> {
   Interval { start, end } = wait.interval
@@ -146,7 +146,7 @@ fn longest(take waits: List<Wait>, count: Size) -> List<Wait> {
   }
 
   // The sort is stable, so ties stay in order.
-  waits.sort_by_int(wait => -wait.length())
+  waits.sort_by_int(wait => wait.interval.start - wait.interval.end)
   waits.truncate(count)
   waits
 }
