@@ -4,6 +4,7 @@
 - **Which trace format do the hosts write?** The spec names none, so README.md defines one. It numbers each vCPU's transitions from 1, since a gap or a repeat can't be told without numbers. A trace whose beginning was cut off is held whole until the missing part is given too.
 - **What is a window?** It's taken to be a fixed slice of the host's clock, which closes when the vCPU's counted time reaches its end.
 - **What happens after a contradiction?** The spec only says to report it. The time on both sides of it goes uncounted, and counting starts again at the next transition. Guessing a state could invent steal, and stopping would lose the rest of the trace.
+- **Which of two different transitions with one number should stand?** The first to arrive does, and the other is reported. Hiccups can change which is first, so for such a trace the totals can depend on `--seed`. It's the one case in which the order of arrival matters.
 - **Can a guest move between hosts?** It's assumed not to. Guests of one name on two hosts are two guests.
 
 ## Rules that must always hold
@@ -18,7 +19,7 @@
 - The hosts' clocks needn't agree. Each host's replay starts from its own earliest transition.
 - A hiccup loses a report or its receipt, and the runner retries 50 ms later on the trace's clock. Later transitions don't wait for it.
 - Time before a vCPU's first transition and after its last isn't counted. So a wait that's still going on shows only as "runnable since".
-- If two different transitions have one number, the first to arrive stands, and the other is reported. Hiccups can change which is first.
+- A report so far, or one that's printed when the replay is stopped, covers only the transitions that have arrived. It doesn't say how many haven't.
 - STEAL% is steal's share of the counted time, which includes halted time.
 - A steal interval of no length isn't listed. Those of equal length are listed by vCPU, and then by time.
 - Windows begin at multiples of their length. One is cut short where counting begins or breaks off, and a run of whole windows within one interval is listed as one row.

@@ -54,17 +54,33 @@ The lines may be in any order, and in any of the files. The traces are kept in m
 
 ## What's proved
 
-These hold for each vCPU's ledger, whatever is recorded in it and in whatever order.
+These hold for whatever transitions the accountant receives, in whatever order. They're about calls that finish: there's no proof that the command ends, or that it never panics or runs out of memory.
 
-- Recording a transition again changes nothing.
+**Counting**
+- The order of arrival makes no difference to any vCPU's ledger, and nor does how often a transition arrives, unless two different transitions of one vCPU share a number. Then the first to arrive stands, and the other is kept as a conflict.
+- Recording a transition again changes nothing but the count of repeats. Asking for a report changes nothing.
 - Nothing is counted when a transition arrives early. It's held only while one before it is missing.
+- The accountant never loses a transition, makes one up or gives one to another vCPU. In its turn, a transition is placed if it changes the state, starts from the known state and doesn't go back in time. Otherwise it's kept as a contradiction, with a reason that's true.
 - Steal, running and halted time are each exactly the sum of the intervals between consecutive placed transitions.
-- In every window, those three add up to exactly its length. Windows don't overlap, and the totals are theirs, so steal never exceeds the time that has passed on the host's clock.
-- The ledger never loses a transition, or makes one up. In its turn, a transition is placed if it changes the state, starts from the known state and doesn't go back in time. Otherwise it's kept as a contradiction.
+
+**Windows**
+- Each window has the time that was spent between its own start and end, and its three totals add up to exactly its length. Windows don't overlap, and the vCPU's totals are theirs, so steal never exceeds the time that has passed on the host's clock.
+- A window begins and ends only at a multiple of `--window`, or where counting begins or breaks off. It closes as soon as the counting reaches such a multiple. The only ones that are longer than `--window` are runs of whole windows spent in one state.
+
+**The report**
+- Every report has one row for each transition that was received and isn't placed, and none for any other. Its last line has the right counts.
+- A vCPU's steal intervals don't overlap, and add up to exactly its steal time. The ones that are listed are the longest of all the vCPUs', longest first, and as many as were asked for if there are that many.
+- The final report is of the ledgers that the replay left. If it's written, and no signal stopped the replay, the exit code is 0 if every transition that was received is placed, and otherwise 1.
+
+These stop at the tables' rows. What's written in each cell, and how the tables are laid out, is only tested.
+
+**The runners**
+- Each vCPU has one runner. Whatever the hiccups, it's scheduled to report every transition that was read for that vCPU, and no other. It follows that schedule in order, and skips nothing. That it gets to the end, and that the mailbox takes each report to the accountant, is only tested.
 
 ## What's only tested
 
-- Reading the traces, the pace of the replay, the hiccups and the signals.
-- Where windows begin and end, and that the order of arrival makes no difference to the final ledger when no two transitions share a number.
-- The report: the sums per guest, the longest intervals, and that it lists every transition that wasn't placed. It's compared with a model, on generated traces.
+- Reading the traces, the pace of the replay, how often hiccups happen, and that the options other than `--window` have their effect.
+- The signals, and that a report so far is printed. One test of the whole command sees a transition held in one report so far, and counted in the next.
+- The report's tables per vCPU, per guest and per window, the order of rows that tie, and the wording. The tables per vCPU and per guest, the longest intervals and the list of transitions that weren't placed are compared with a model, on generated traces.
+- Which failures give the exit codes 2 and 3.
 - The runners and the accountant together. A simulation checks the windows at every step, and that some sequential order of the runners' reports explains the final ledger.
