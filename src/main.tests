@@ -92,6 +92,22 @@ test "the replay takes as long as the trace, divided by the speed" with scenario
   })
 }
 
+test "a time that goes back to 0 is reported, and doesn't hold up its host" with scenarios {
+  trace = """
+    1790000000 ash web 0 1 halted runnable
+    1790000001 ash web 0 2 runnable running
+    0 ash web 0 3 running runnable
+    1790000000 ash db 0 1 halted runnable
+    1790000002 ash db 0 2 runnable running
+    """
+  scenarios.run(main, autostart: false, files: [("trace", trace)], () => {
+    process = start_command("--hiccups 0 trace")
+    expect process.wait_for_exit(3s) == 1
+    expect process.stdout().contains("earlier than the last one placed, at 1790000001.000000\n")
+    expect process.stdout().ends_with("\n4 placed, 1 not placed, 0 repeats ignored\n")
+  })
+}
+
 test "the operator gets a report so far on request, and the replay goes on" with scenarios {
   signal = each(SignalKind.usr1, SignalKind.quit)
   with_tool(() => {
