@@ -30,6 +30,37 @@ test "transitions arrive at the recorded pace, from each host's own start" {
   expect arrivals.sorted() == [(0s, 100), (0s, 9000), (4s, 104), (8s, 108), (12s, 9012)]
 }
 
+// Each step is one of two vCPUs', and comes some seconds after the step before. It may be stamped
+// with any time that's earlier than its vCPU's last true one.
+test "a time that goes back delays no transition, its own included" (
+  start: u32,
+  steps: List<(Bool, u8, u32?)>,
+) {
+  var lines = List<Text>(), last_true = Map<Int, Int>(), happened = List<(Duration, Bool)>()
+  var elapsed = 0
+  for i, (is_second, gap, jump) in steps {
+    index = if is_second { 1 } else { 0 }
+    if i > 0 { elapsed += gap }
+    now = Int(start) + 1 + elapsed
+    var stamp = now
+    if jump is some(back) and last_true.get(index) is some(before) {
+      stamp = max(before - 1 - back, 0)
+    } else {
+      last_true[index] = now
+    }
+
+    lines.push("{stamp} ash web {index} {i + 1} halted runnable")
+    happened.push((elapsed * 1s, stamp == now))
+  }
+
+  for runner in plan(traces_of(lines.reversed().join("\n")), Pace {}) {
+    for Delivery { due, transition } in runner.deliveries {
+      (when, is_true) = happened[transition.number - 1]
+      expect if is_true { due == when } else { 0s <= due <= when }
+    }
+  }
+}
+
 // One vCPU, which is preempted or resumed every 10 ms.
 fn busy_trace(count: Int) -> Traces {
   lines = List.filled_by(count, i => {
