@@ -16,7 +16,7 @@
 
 ## Other rules
 - A malformed line stops the command before the replay, and is named by file and line.
-- The hosts' clocks needn't agree. Each host's replay starts from its own earliest transition.
+- The hosts' clocks needn't agree. Each host's replay starts from the earliest of its vCPUs' lowest-numbered transitions. A transition whose time goes back past that arrives at once, and waits for its turn.
 - A hiccup loses a report or its receipt, and the runner retries 50 ms later on the trace's clock. Later transitions don't wait for it.
 - Time before a vCPU's first transition and after its last isn't counted. So a wait that's still going on shows only as "runnable since".
 - A report so far, or one that's printed when the replay is stopped, covers only the transitions that have arrived. It doesn't say how many haven't.

@@ -25,8 +25,8 @@ spec fn delivers(deliveries: [Delivery], transitions: [Transition]) -> Bool {
   } and every delivery in deliveries { transitions.has(delivery.transition) }
 }
 
-// Makes one runner for each vCPU. The hosts' clocks needn't agree, so each host starts from its own
-// earliest transition.
+// Makes one runner for each vCPU. The hosts' clocks needn't agree, so each host starts when the
+// first of its own vCPUs does.
 pub fn plan(traces: Traces, pace: Pace) -> List<Runner> {
   // Each vCPU has one runner, which delivers all of its transitions and no others.
   claim result.map(runner => runner.vcpu) == traces.by_vcpu.keys()
@@ -37,10 +37,11 @@ pub fn plan(traces: Traces, pace: Pace) -> List<Runner> {
 
   var origins = Map<Text, Micros>()
   for vcpu, transitions in traces.by_vcpu {
-    for transition in transitions {
-      edit origin = origins.get_or_insert(vcpu.host, transition.time)
-      origin = min(origin, transition.time)
-    }
+    // It's the first by number, since a later transition's time may go back by any amount.
+    first = transitions.min_by(transition => (transition.number, transition.time))
+      else panic("a vCPU is only known by its transitions")
+    edit origin = origins.get_or_insert(vcpu.host, first.time)
+    origin = min(origin, first.time)
   }
 
   var runners = List<Runner>(), rng = random.new(pace.seed)
@@ -65,7 +66,8 @@ fn schedule(
   for at, transition in transitions {
     invariant delivers(deliveries, transitions[..at])
 
-    var attempt = (transition.time - origin) * 1us
+    // One whose time goes back past the origin is due at once.
+    var attempt = max(transition.time - origin, 0) * 1us
     while rng.below(100) < pace.hiccups {
       // A hiccup loses the report, which then arrives late, or its receipt, so it arrives twice.
       if rng.chance(0.5) {
