@@ -19,6 +19,7 @@
 - The hosts' clocks needn't agree. Each host's replay starts from the earliest of its vCPUs' lowest-numbered transitions. A transition whose time goes back past that arrives at once, and waits for its turn.
 - A hiccup loses a report or its receipt, and the runner retries 50 ms later on the trace's clock. Later transitions don't wait for it.
 - Time before a vCPU's first transition and after its last isn't counted. So a wait that's still going on shows only as "runnable since".
+- After a report so far, the next one waits for as long as that one took to make, so the replay gets at least half of the time. Requests that come meanwhile are answered together.
 - A report so far, or one that's printed when the replay is stopped, covers only the transitions that have arrived. It doesn't say how many haven't.
 - STEAL% is steal's share of the counted time, which includes halted time.
 - A steal interval of no length isn't listed. Those of equal length are listed by vCPU, and then by time.

@@ -70,12 +70,17 @@ fn replay(runners: [Runner], edit books: Books, layout: Layout, asks: SignalQueu
 // Prints a report for each signal, until the task is canceled or the output is lost.
 fn answer_operator(asks: SignalQueue, layout: Layout) -> Failure? {
   while asks.next() is not none {
+    asked_at = Clock.monotonic()
     text = accountant.report_so_far(layout) catch _ { break }  // The replay has just ended.
+    took = Clock.monotonic() - asked_at
 
     // The end of the replay mustn't cut a report short.
     tasks.uncanceled(forever, () => print_report("== So far ==\n{text}\n")) catch lost {
       return lost
     }
+
+    // The accountant records nothing while it makes a report, so the runners get as long again.
+    if tasks.sleep(took) is :canceled { break }
   }
 
   none
