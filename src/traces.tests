@@ -29,6 +29,10 @@ test "a line that can't be read says why" {
   expect traces.add_line([0xff]) fails :not_utf8
 }
 
+test "a comment that ends in a bare CR doesn't hide the transitions after it" {
+  expect traces_of("# ash\r1 ash web 0 1 halted runnable\r2 ash web 0 2 runnable running\r") fails _
+}
+
 test "a time is never rounded or clamped" {
   expect parse_time("100000000000") == 100_000_000_000_000_000
   time = each("-0.000001", "0.0000001", "100000000000.000001", "99999999999999999999", "1s")
