@@ -33,6 +33,41 @@ test "a comment that ends in a bare CR doesn't hide the transitions after it" {
   expect traces_of("# ash\r1 ash web 0 1 halted runnable\r2 ash web 0 2 runnable running\r") fails _
 }
 
+type LineKind = transition | comment | blank
+
+table Ending | text: Str {
+  lf         | "\n"
+  cr_lf      | "\r\n"
+  cr_cr_lf   | "\r\r\n"
+  lf_cr      | "\n\r"
+  cr         | "\r"
+}
+
+test "however its lines end, a trace is read whole, or is refused for a bare CR" (
+  lines: List<(LineKind, Ending)>,
+) {
+  var text = "", numbers = List<Int>()
+  for i, (kind, ending) in lines {
+    match kind {
+      :transition => {
+        text.add("0 ash web 0 {i + 1} halted runnable")
+        numbers.push(i + 1)
+      }
+      :comment => text.add("# 0 ash web 0 {i + 1} halted runnable")
+      :blank => {}
+    }
+
+    text.add(ending.text)
+  }
+
+  traces = traces_of(text) catch _ {
+    expect lines.any(line => line.1 == :cr)
+    return
+  }
+
+  expect traces.by_vcpu.values().flat_map(all => all.map(one => one.number)) == numbers
+}
+
 test "a time is never rounded or clamped" {
   expect parse_time("100000000000") == 100_000_000_000_000_000
   time = each("-0.000001", "0.0000001", "100000000000.000001", "99999999999999999999", "1s")
