@@ -5,6 +5,7 @@ type Seconds = Decimal(6)
 
 pub table Problem | message: Str {
   not_utf8        | "the line isn't UTF-8"
+  bare_cr         | "lines must end in LF or CR LF, and not in CR alone"
   field_count     | "expected SECONDS HOST GUEST VCPU NUMBER FROM TO"
   bad_time        | "the time must be from 0 to 100000000000 seconds, with at most 6 decimal places"
   bad_name        | "a host's or a guest's name has a control character"
@@ -18,7 +19,9 @@ pub type Traces { pub readonly by_vcpu: Map<VcpuId, List<Transition>> = Map() }
 pub fn Traces.new() -> Traces { Traces {} }
 
 pub fn Traces.add_line(edit self, line: [u8]) {
-  if line.trim().is_empty() or line.trim().starts_with("#") { return }
+  content = line.trim()
+  if content.has('\r') { fail Problem.bare_cr }  // A comment would hide the lines after it.
+  if content.is_empty() or content.starts_with("#") { return }
   (vcpu, transition) = parse_line(line.utf8() else fail Problem.not_utf8)
   @by_vcpu.get_or_insert(vcpu, []).push(transition)
 }

@@ -30,7 +30,9 @@ test "a line that can't be read says why" {
 }
 
 test "a comment that ends in a bare CR doesn't hide the transitions after it" {
-  expect traces_of("# ash\r1 ash web 0 1 halted runnable\r2 ash web 0 2 runnable running\r") fails _
+  expect traces_of(
+    "# ash\r1 ash web 0 1 halted runnable\r2 ash web 0 2 runnable running\r"
+  ) fails :bare_cr
 }
 
 type LineKind = transition | comment | blank
@@ -60,8 +62,8 @@ test "however its lines end, a trace is read whole, or is refused for a bare CR"
     text.add(ending.text)
   }
 
-  traces = traces_of(text) catch _ {
-    expect lines.any(line => line.1 == :cr)
+  traces = traces_of(text) catch problem {
+    expect problem == :bare_cr and lines.any(line => line.1 == :cr)
     return
   }
 
