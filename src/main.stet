@@ -71,7 +71,7 @@ fn replay(runners: [Runner], edit books: Books, layout: Layout, asks: SignalQueu
 fn answer_operator(asks: SignalQueue, layout: Layout) -> Failure? {
   while asks.next() is not none {
     asked_at = Clock.monotonic()
-    text = accountant.report_so_far(layout) catch _ { break }  // The replay has just ended.
+    text = accountant.report_so_far(layout) catch _ { break }
     took = Clock.monotonic() - asked_at
 
     // The end of the replay mustn't cut a report short.
@@ -83,6 +83,8 @@ fn answer_operator(asks: SignalQueue, layout: Layout) -> Failure? {
     if tasks.sleep(took) is :canceled { break }
   }
 
+  // Returning ends the replay, and the report on a part of it would pass for the final one.
+  if not tasks.is_canceled() { panic("the operator is answered until the replay ends") }
   none
 }
 

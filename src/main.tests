@@ -252,6 +252,17 @@ test "however often the operator asks, they're answered, and the runners get hal
   expect reports >= (took - ask_every_ms * 1ms) / (max(ask_every_ms, 2 * (report_ms + vcpus)) * 1ms)
 }
 
+test "a replay doesn't pass for finished if the operator's signals can't be read"
+    with Signals = FakeSignals.new(), Stdout = FakeStdout.new() {
+  runners = runner.plan(traces_of(ash), Pace {})
+  sim.allow_panics(1)
+  Signals.received.answer_next(:malformed)
+  expect sockets.receive_signals([:usr1], asks => tasks.isolated(() => {
+    var books = Books.new(1_000_000)
+    replay(runners, edit books, Layout { longest: 0 }, asks)
+  })) fails tasks.StopReport { .. }
+}
+
 test "the replay stops if a report so far can't be written" with scenarios {
   with_tool(() => {
     process = start_command("ash")
@@ -271,6 +282,17 @@ test "a replay that's stopped prints what it has, and ends by the signal" with s
     expect process.wait_for_exit(1s) == exit_code
     expect process.stdout().starts_with("== Stopped early ==\n")
     expect process.stdout().ends_with("\n6 placed, 0 not placed, 0 repeats ignored\n")
+  })
+}
+
+test "a request for a report may come just as the replay is stopped, or ends" with scenarios {
+  (asked_after, stop) = each<(Duration, SignalKind?)>((3s, :int), (8s, none))
+  with_tool(() => {
+    process = start_command("--hiccups 0 ash")
+    scenarios.wait(asked_after - 1ms)
+    process.signal(:usr1)
+    if stop is some(signal) { process.signal(signal) }
+    expect process.wait_for_exit(1m) == if stop is none { 0 } else { 130 }
   })
 }
 
