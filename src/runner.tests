@@ -30,6 +30,22 @@ test "transitions arrive at the recorded pace, from each host's own start" {
   expect arrivals.sorted() == [(0s, 100), (0s, 9000), (4s, 104), (8s, 108), (12s, 9012)]
 }
 
+test "no runner waits for another to finish" {
+  sim.set_max_delay(0ms)
+  lines = List.filled_by(2000, i => "{i % 2} ash web {i / 2} {i % 2 + 1} halted runnable")
+  runners = plan(traces_of(lines.join("\n")), Pace {})
+  began = Clock.monotonic()
+  with Accountant = mailbox.new() {
+    tasks.cancel_when(
+      () => mailbox.serve(Accountant, _ => :receipt(:entered)),
+      () => run_all(runners),
+    )
+  }
+
+  // Each runner takes 1 s, and the 2,000 calls add a few milliseconds.
+  expect (Clock.monotonic() - began).seconds() == 1
+}
+
 // Each step is one of two vCPUs', and comes some seconds after the step before. It may be stamped
 // with any time that's earlier than its vCPU's last true one.
 test "a time that goes back delays no transition, its own included" (

@@ -45,3 +45,18 @@ kill -USR1 "$replay"
 wait "$replay"
 expect_text out '== So far =='
 expect_text out '3.000000  0.000000  0.000000   100.0'
+
+# The replay ends while a report so far, too long for a pipe, is waiting for a slow reader.
+mkfifo slow
+"$PROGRAM" pipe > slow &
+replay=$!
+{ sleep 6; cat; } < slow > out &
+awk 'BEGIN {
+  for (i = 0; i < 20000; i++) print "0 ash web", i, "1 halted runnable"
+  print "2 ash web 0 2 runnable running"
+}' > pipe
+sleep 1
+kill -USR1 "$replay"
+wait "$replay"
+wait
+[ "$(grep -c '^2000[01] placed, 0 not placed, ' out)" = 2 ] || { grep ' placed, ' out; exit 1; }
