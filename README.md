@@ -50,7 +50,7 @@ Each line is one transition: `SECONDS HOST GUEST VCPU NUMBER FROM TO`. Lines end
 - NUMBER counts that vCPU's transitions, from 1.
 - FROM and TO are `runnable`, `running` or `halted`. The time spent runnable is steal time.
 
-The lines may be in any order, and in any of the files. The traces are kept in memory: ten million transitions take about 800 MB.
+The lines may be in any order, and in any of the files. The traces are kept in memory: ten million transitions take about 800 MB. Those that can't be placed take more, about 600 MB a million.
 
 ## What's proved
 
@@ -75,12 +75,12 @@ These hold for whatever transitions the accountant receives, in whatever order. 
 These stop at the tables' rows. What's written in each cell, and how the tables are laid out, is only tested.
 
 **The runners**
-- Each vCPU has one runner. Whatever the hiccups, it's scheduled to report every transition that was read for that vCPU, and no other. It follows that schedule in order, and skips nothing. That it gets to the end, and that the mailbox takes each report to the accountant, is only tested.
+- Each vCPU has one runner. Whatever the hiccups, it's scheduled to report every transition that was read for that vCPU, and no other. It follows that schedule in order, and skips nothing. That it's started and gets to the end before the final report, and that the mailbox takes each report to the accountant, is only tested.
 
 ## What's only tested
 
 - Reading the traces, the pace of the replay, how often hiccups happen, and that the options other than `--window` have their effect.
-- The signals, and that a report so far is printed. One test of the whole command sees a transition held in one report so far, and counted in the next.
+- The signals, that a report so far is printed, and that asking often doesn't stall the replay. One test of the whole command sees a transition held in one report so far, and counted in the next.
 - The report's tables per vCPU, per guest and per window, the order of rows that tie, and the wording. The tables per vCPU and per guest, the longest intervals and the list of transitions that weren't placed are compared with a model, on generated traces.
 - Which failures give the exit codes 2 and 3.
 - The runners and the accountant together. A simulation checks the windows at every step, and that some sequential order of the runners' reports explains the final ledger.
