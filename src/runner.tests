@@ -35,15 +35,18 @@ test "no runner waits for another to finish" {
   lines = List.filled_by(2000, i => "{i % 2} ash web {i / 2} {i % 2 + 1} halted runnable")
   runners = plan(traces_of(lines.join("\n")), Pace {})
   began = Clock.monotonic()
+  var seconds = List<Int>()  // Whole ones, since so many calls take a few milliseconds.
   with Accountant = mailbox.new() {
     tasks.cancel_when(
-      () => mailbox.serve(Accountant, _ => :receipt(:entered)),
+      () => mailbox.serve(Accountant, _ => {
+        seconds.push((Clock.monotonic() - began).seconds())
+        :receipt(:entered)
+      }),
       () => run_all(runners),
     )
   }
 
-  // Each runner takes 1 s, and the 2,000 calls add a few milliseconds.
-  expect (Clock.monotonic() - began).seconds() == 1
+  expect seconds == List.filled(1000, 0) + List.filled(1000, 1)
 }
 
 // Each step is one of two vCPUs', and comes some seconds after the step before. It may be stamped
