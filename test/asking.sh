@@ -1,30 +1,40 @@
 #!/bin/sh
-# Asks for reports faster than they can be made, and expects the replay to end all the same.
+# Asks for reports faster than they can be made, and expects the replay to end well all the same.
 set -eu
-
 mkfifo trace
-"$PROGRAM" --speed 1000 trace > out &
-replay=$!
 
-# The trace is a pipe, so once it's written, the program has started.
-awk 'BEGIN {
-  for (number = 1; number <= 1000000; number++)
-    printf "%.6f ash web 0 %d %s\n", number / 1000000, number,
-      (number % 2 ? "running runnable" : "runnable running")
-}' > trace
+# Replays this many transitions, and asks until the program has gone.
+replay_while_asking() {
+  "$PROGRAM" --speed 1000 trace > out &
+  replay=$!
 
-deadline=$(($(date +%s) + 40))
-while kill -USR1 "$replay" 2> /dev/null; do
-  [ "$(date +%s)" -le "$deadline" ] || kill -KILL "$replay"
-done &
+  # The trace is a pipe, so once it's written, the program has started.
+  awk -v count="$1" 'BEGIN {
+    for (number = 1; number <= count; number++)
+      printf "%.6f ash web 0 %d %s\n", number / 1000000, number,
+        (number % 2 ? "running runnable" : "runnable running")
+  }' > trace
 
-code=0
-wait "$replay" || code=$?
-wait
-if [ "$code" != 0 ]; then
-  echo "expected exit code 0, but got $code after: $(grep ' placed, ' out | tail -n 1)"
-  exit 1
-fi
+  while kill -USR1 "$replay" 2> /dev/null; do :; done &
+  deadline=$(($(date +%s) + 40))
+  while kill -0 "$replay" 2> /dev/null; do
+    [ "$(date +%s)" -le "$deadline" ] || kill -KILL "$replay"
+    sleep 0.05
+  done &
 
+  code=0
+  wait "$replay" || code=$?
+  wait
+  if [ "$code" != 0 ]; then
+    echo "expected exit code 0, but got $code after: $(grep ' placed, ' out | tail -n 1)"
+    exit 1
+  fi
+
+  tail -n 1 out | grep -q "^$1 placed, 0 not placed, " || { tail -n 1 out; exit 1; }
+}
+
+replay_while_asking 1000000
 [ "$(grep -c '^== So far ==$' out)" -ge 2 ] || { echo "expected several reports so far"; exit 1; }
-tail -n 1 out | grep -q '^1000000 placed, 0 not placed, ' || { tail -n 1 out; exit 1; }
+
+# In some of these, a request comes between the final report and the exit.
+for _ in 1 2 3 4 5; do replay_while_asking 200000; done
