@@ -1,7 +1,7 @@
 // These tests run the real main on a simulated machine.
 import sim
 import sockets { FakeSignals }
-import system { FakeStdout }
+import system { FakeDisk, FakeEnv, FakeStdout }
 import unix { SignalKind }
 import server/scenarios { CommandResult, run_command, start_command }
 import ./helpers { traces_of }
@@ -294,6 +294,25 @@ test "a request for a report may come just as the replay is stopped, or ends" wi
     if stop is some(signal) { process.signal(signal) }
     expect process.wait_for_exit(1m) == if stop is none { 0 } else { 130 }
   })
+}
+
+fn disk_with_traces() -> FakeDisk {
+  var disk = FakeDisk.new()
+  disk.files["placed"] = copy ash.bytes
+  disk.files["held"] = copy "0 ash web 0 2 halted runnable".bytes
+  disk
+}
+
+test "however the command ends, no request for a report can kill it on its way out"
+    with Signals = FakeSignals.new(),
+      Stdout = FakeStdout.new(),
+      Fs, Disk, FileInfo, FileControl = disk_with_traces() {
+  (argument, exit_code) = each(("placed", 0), ("held", 1), ("missing", 2), ("--unknown", 2))
+  with Env = FakeEnv { arguments: [argument], trusts_arguments: true } {
+    expect main() == exit_code
+  }
+
+  expect Signals.levels.lists(:usr1) and Signals.levels.lists(:quit)
 }
 
 test "the options choose what's listed" with scenarios {
