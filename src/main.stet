@@ -4,6 +4,7 @@ import io
 import sockets { SignalQueue, Signals }
 import system
 import tasks
+import unix { SignalKind }
 import server/mailbox
 import ./accountant { Accountant }
 import ./books { Books }
@@ -28,6 +29,8 @@ Options is cli.Cli { traces as "TRACE" }
 type TraceFiles = List<cli.File> where it.size > 0, "needs at least one file"
 
 type Window = Duration where 1us <= it <= 100_000_000_000s, "must be from 1us to 100000000000s"
+
+const ask_signals: List<SignalKind> = [:usr1, :quit]
 
 type Failure = bad_trace(Text) | output_lost(Text)
 
@@ -130,8 +133,11 @@ fn main() -> u8 {
   claim every run(_, _) returned exit_code { result == exit_code }
   claim if run failed _ { result == 2 or result == 3 }
 
+  // This queue is never released, so a request that comes as the command ends can't kill it.
+  _ = Signals.open_queue(ask_signals)
+
   options = cli.read<Options>("steal-ledger") catch e { return cli.report(e) }
-  sockets.receive_signals([:usr1, :quit], asks => run(options, asks)) catch failure {
+  sockets.receive_signals(ask_signals, asks => run(options, asks)) catch failure {
     match failure {
       :bad_trace(message) => report_error(2, message)
       :output_lost(message) => report_error(3, message)
