@@ -95,6 +95,16 @@ test "the replay takes as long as the trace, divided by the speed" with scenario
   })
 }
 
+test "a replay runs to its end, however long the operator is silent" with scenarios {
+  last = each(183_647, 3_000_000_000)
+  trace = "0 ash web 0 1 halted runnable\n{last} ash web 0 2 runnable running\n"
+  scenarios.run(main, autostart: false, files: [("trace", trace)], () => {
+    process = start_command("--hiccups 0 trace")
+    expect process.wait_for_exit(last * 1s + 1s) == 0
+    expect process.stdout().ends_with("\n2 placed, 0 not placed, 0 repeats ignored\n")
+  })
+}
+
 test "a time that goes back to 0 is reported, and doesn't hold up its host" with scenarios {
   trace = """
     1790000000 ash web 0 1 halted runnable
