@@ -70,11 +70,18 @@ fn replay(runners: [Runner], edit books: Books, layout: Layout, asks: SignalQueu
   }
 }
 
-// Prints a report for each signal, until the task is canceled or the output is lost.
+// Prints a report for each signal, until the task is canceled or the output is lost. Returning for
+// any other reason would end the replay, and a part of the totals would pass for the final ones.
 fn answer_operator(asks: SignalQueue, layout: Layout) -> Failure? {
-  while asks.next() is not none {
+  while not tasks.is_canceled() {
+    if asks.next() is none { continue }
+
     asked_at = Clock.monotonic()
-    text = accountant.report_so_far(layout) catch _ { break }
+    text = accountant.report_so_far(layout) catch e {
+      if tasks.is_canceled() { break }
+      panic("the accountant stopped before the operator's task: {e}")
+    }
+
     took = Clock.monotonic() - asked_at
 
     // The end of the replay mustn't cut a report short.
@@ -83,11 +90,9 @@ fn answer_operator(asks: SignalQueue, layout: Layout) -> Failure? {
     }
 
     // The accountant records nothing while it makes a report, so the runners get as long again.
-    if tasks.sleep(took) is :canceled { break }
+    _ = tasks.sleep(took)
   }
 
-  // Returning ends the replay, and the report on a part of it would pass for the final one.
-  if not tasks.is_canceled() { panic("the operator is answered until the replay ends") }
   none
 }
 

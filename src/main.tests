@@ -96,12 +96,17 @@ test "the replay takes as long as the trace, divided by the speed" with scenario
 }
 
 test "a replay runs to its end, however long the operator is silent" with scenarios {
-  last = each(183_647, 3_000_000_000)
-  trace = "0 ash web 0 1 halted runnable\n{last} ash web 0 2 runnable running\n"
+  // The second is longer than `forever`, but its halves aren't.
+  last = each(183_647, 1_900_000_000)
+  trace = """
+    0 ash web 0 1 halted runnable
+    {last / 2} ash web 0 2 runnable running
+    {last} ash web 0 3 running halted
+    """
   scenarios.run(main, autostart: false, files: [("trace", trace)], () => {
     process = start_command("--hiccups 0 trace")
     expect process.wait_for_exit(last * 1s + 1s) == 0
-    expect process.stdout().ends_with("\n2 placed, 0 not placed, 0 repeats ignored\n")
+    expect process.stdout().ends_with("\n3 placed, 0 not placed, 0 repeats ignored\n")
   })
 }
 
@@ -262,15 +267,13 @@ test "however often the operator asks, they're answered, and the runners get hal
   expect reports >= (took - ask_every_ms * 1ms) / (max(ask_every_ms, 2 * (report_ms + vcpus)) * 1ms)
 }
 
-test "a replay doesn't pass for finished if the operator's signals can't be read"
+test "a replay runs to its end, even if a wait for the operator's signals fails"
     with Signals = FakeSignals.new(), Stdout = FakeStdout.new() {
   runners = runner.plan(traces_of(ash), Pace {})
-  sim.allow_panics(1)
+  var books = Books.new(1_000_000)
   Signals.received.answer_next(:malformed)
-  expect sockets.receive_signals([:usr1], asks => tasks.isolated(() => {
-    var books = Books.new(1_000_000)
-    replay(runners, edit books, Layout { longest: 0 }, asks)
-  })) fails tasks.StopReport { .. }
+  sockets.receive_signals([:usr1], asks => replay(runners, edit books, Layout { longest: 0 }, asks))
+  expect books.placed_count() == 5
 }
 
 test "the replay stops if a report so far can't be written" with scenarios {
