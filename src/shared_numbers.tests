@@ -1,0 +1,57 @@
+// Runs the real main on traces that give one number to several transitions.
+import server/scenarios { CommandResult, run_command }
+import ./main
+
+fn run_on(files: [(Str, [u8])], arguments: Str) -> CommandResult {
+  var outcome = CommandResult {}
+  scenarios.run(main.main, autostart: false, files: files, () => {
+    outcome = run_command(arguments)
+  })
+
+  outcome
+}
+
+test "the time between two captures of one vCPU isn't steal" with scenarios {
+  mon = """
+    10 ash db 0 1 halted running
+    11 ash db 0 2 running runnable
+    """
+  tue = """
+    4000 ash db 0 1 halted running
+    4000.5 ash db 0 2 running runnable
+    4001 ash db 0 3 runnable running
+    4002 ash db 0 4 running runnable
+    4002.25 ash db 0 5 runnable running
+    """
+  outcome = run_on(
+    [("mon.trace", mon), ("tue.trace", tue)],
+    "--speed 100000 --hiccups 0 mon.trace tue.trace",
+  )
+  expect outcome == CommandResult {
+    exit_code: 1,
+    stdout: """
+      == Final ==
+      Seconds per vCPU
+      HOST  GUEST  VCPU     STEAL   RUNNING    HALTED  STEAL%  LAST STATE
+      ash   db        0  0.250000  1.000000  0.000000    20.0  running since 4002.250000
+
+      Seconds per guest
+      HOST  GUEST  VCPUS     STEAL   RUNNING    HALTED  STEAL%
+      ash   db         1  0.250000  1.000000  0.000000    20.0
+
+      Longest steal intervals
+      HOST  GUEST  VCPU        START          END     STEAL
+      ash   db        0  4002.000000  4002.250000  0.250000
+
+      Transitions that couldn't be placed
+      HOST  GUEST  VCPU  NUMBER         TIME  FROM     TO        WHY
+      ash   db        0       1    10.000000  halted   running   its number is shared
+      ash   db        0       1  4000.000000  halted   running   its number is shared
+      ash   db        0       2    11.000000  running  runnable  its number is shared
+      ash   db        0       2  4000.500000  running  runnable  its number is shared
+
+      3 placed, 4 not placed, 0 repeats ignored
+
+      """,
+  }
+}
