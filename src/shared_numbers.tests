@@ -55,3 +55,44 @@ test "the time between two captures of one vCPU isn't steal" with scenarios {
       """,
   }
 }
+
+const two_versions = """
+  1 ash db 0 1 halted runnable
+  1.01 ash db 0 2 runnable running
+  1.04 ash db 0 2 runnable running
+  2 ash db 0 3 running halted
+  """
+
+test "neither of two transitions with one number is counted" with scenarios {
+  outcome = run_on([("ash.trace", two_versions)], "--speed 100000 --hiccups 0 ash.trace")
+  expect outcome == CommandResult {
+    exit_code: 1,
+    stdout: """
+      == Final ==
+      Seconds per vCPU
+      HOST  GUEST  VCPU     STEAL   RUNNING    HALTED  STEAL%  LAST STATE
+      ash   db        0  0.000000  0.000000  0.000000       -  halted since 2.000000
+
+      Seconds per guest
+      HOST  GUEST  VCPUS     STEAL   RUNNING    HALTED  STEAL%
+      ash   db         1  0.000000  0.000000  0.000000       -
+
+      Longest steal intervals: none
+
+      Transitions that couldn't be placed
+      HOST  GUEST  VCPU  NUMBER      TIME  FROM      TO       WHY
+      ash   db        0       2  1.010000  runnable  running  its number is shared
+      ash   db        0       2  1.040000  runnable  running  its number is shared
+
+      2 placed, 2 not placed, 0 repeats ignored
+
+      """,
+  }
+}
+
+test "the seed doesn't choose between two transitions with one number" with scenarios {
+  seed = each(1, 2)
+  outcome = run_on([("ash.trace", two_versions)], "--speed 10 --hiccups 50 --seed {seed} ash.trace")
+  expect outcome.exit_code == 1
+  expect outcome.stdout.contains("0  0.000000  0.000000  0.000000       -  halted since 2.000000\n")
+}
