@@ -113,3 +113,103 @@ test "however little sense a trace makes, each different line is placed or liste
   for row in listed { expect unlisted.swap_remove(row) }
   expect report.contains("\n{unlisted.size} placed, {listed.size} not placed, ")
 }
+
+// In the order in which one vCPU's unplaced transitions are listed.
+data Line { number: Int, time: Int, from: Text, to: Text }
+
+Line is Ordered
+
+fn different_lines(trace: [Text], cpu: Cpu) -> List<Line> {
+  var lines = List<Line>()
+  for text in trace {
+    (time, some(rest)) = text.cut_text(" {cpu.guest} {cpu.index} ") else continue
+    [number, from, to] = rest.words().list() else panic("a line has seven words")
+    _ = lines.push_unique(Line { number: whole(number), time: whole(time), from, to })
+  }
+
+  lines.sorted()
+}
+
+fn whole(word: Str) -> Int { word.to_int() else panic("expected a whole number") }
+
+// Returns the state in each of the vCPU's seconds that's counted, and the rows of its transitions
+// that aren't placed.
+fn judge(lines: [Line]) -> (List<State>, List<Text>) {
+  var seconds = List<State>(), placed = List<Line>(), unplaced = List<Text>()
+  for line in lines {
+    before = placed.first_where(other => other.number == line.number - 1)
+    missing = List
+      .filled_by(line.number, i => i + 1)
+      .filter(number => lines.all(other => other.number != number))
+    why: Text = if lines.count(other => other.number == line.number) > 1 {
+      "its number is shared"
+    } else if missing.first() is some(number) {
+      "held: number {number} hasn't arrived"
+    } else if line.from == line.to {
+      "it doesn't change the state"
+    } else if placed.last() is some(last) and line.time < last.time {
+      "it's earlier than the last one placed, at {last.time}.000000"
+    } else if before is some(known) and known.to != line.from {
+      "the vCPU was {known.to}"
+    } else {
+      if before is some(start) {
+        state = State.from_name(start.to) else panic("expected a state")
+        seconds.extend(List.filled(line.time - start.time, state))
+      }
+
+      placed.push(line)
+      continue
+    }
+
+    unplaced.push("{line.number} {line.time}.000000 {line.from} {line.to} {why}")
+  }
+
+  (seconds, unplaced)
+}
+
+// Adds lines to a scheduler's trace. Each has an old line's vCPU and number, and either its states
+// with a time of its own, or its time with states of its own.
+fn with_rivals(trace: [Text], rivals: [Rival]) -> List<Text> {
+  var lines = copy trace
+  if trace.is_empty() { return lines }
+  for (pick, change) in rivals {
+    var words = trace[Int(pick) % trace.size].words().map(word => "{word}")
+    match change {
+      :time(time) => words[0] = "{time}"
+      :states(from, to) => {
+        words[5] = from.name
+        words[6] = to.name
+      }
+    }
+
+    lines.push(words.join(" "))
+  }
+
+  lines
+}
+
+type Change = time(u8) | states(State, State)
+type Rival = (u8, Change)
+
+test "only the time between lines that nothing disputes is counted, and the others are listed" (
+  steps: List<(Cpu, Few, Bool)>,
+  rivals: List<Rival>,
+  lost: u8?,
+  seed: u8,
+) with scenarios {
+  var trace = with_rivals(schedule(steps).lines, rivals.first_items(steps.size / 3 + 1))
+  if lost is some(at) and at < trace.size { _ = trace.remove(at) }
+
+  var vcpu_rows = List<Text>(), unplaced_rows = List<Text>()
+  for cpu in Cpu.all {
+    lines = different_lines(trace, cpu)
+    if lines.is_empty() { continue }
+    (seconds, unplaced) = judge(lines)
+    vcpu_rows.push("{cpu.guest} {cpu.index} {times(seconds)}")
+    for row in unplaced { unplaced_rows.push("{cpu.guest} {cpu.index} {row}") }
+  }
+
+  report = replay(trace, seed)
+  expect rows(report, "Seconds per vCPU", 6) == vcpu_rows
+  expect rows(report, "Transitions that couldn't be placed", 99) == unplaced_rows
+}
