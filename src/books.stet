@@ -69,14 +69,13 @@ pub fn Books.record(edit self, vcpu: VcpuId, transition: Transition) -> Receipt 
 }
 
 // Books that were given the same transitions have equal ledgers, whatever the order and however
-// often each arrived, unless two different transitions of one vCPU share a number.
+// often each arrived.
 pub proof fn order_makes_no_difference(a: Books, b: Books) {
   require a.window_length == b.window_length
   require every vcpu: VcpuId {
     every transition: Transition { a.has(vcpu, transition) == b.has(vcpu, transition) }
   }
 
-  require every _, one in a.ledgers { one.has_distinct_numbers() }
   claim a.ledgers == b.ledgers
 
   prove every vcpu, one in b.ledgers { a.ledgers.has(vcpu) } by {

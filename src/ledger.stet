@@ -168,11 +168,10 @@ pub spec fn Ledger.has_distinct_numbers(self) -> Bool {
 }
 
 // Two ledgers that were given the same transitions are equal, whatever the order and however often
-// each arrived, unless two different transitions share a number.
+// each arrived.
 pub proof fn order_makes_no_difference(a: Ledger, b: Ledger) {
   require a.account.timeline.window_length == b.account.timeline.window_length
   require every transition: Transition { a.has(transition) == b.has(transition) }
-  require a.has_distinct_numbers() and b.has_distinct_numbers()
   claim a == b
 
   is_contained(a, b)

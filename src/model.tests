@@ -1,6 +1,8 @@
 // Compares the whole program with the spec's words, on generated traces.
-import server/scenarios { run_command }
+import random
+import server/scenarios { run_command, start_command }
 import ./main
+import ./runner { Pace }
 import ./transition { State }
 
 // In the order of the report.
@@ -212,4 +214,33 @@ test "only the time between lines that nothing disputes is counted, and the othe
   report = replay(trace, seed)
   expect rows(report, "Seconds per vCPU", 6) == vcpu_rows
   expect rows(report, "Transitions that couldn't be placed", 99) == unplaced_rows
+}
+
+// Returns the exit code, and the whole final report but for the count of repeats. The first `split`
+// lines are in one file, and the rest in another.
+fn outcome(lines: [Text], split: Size, pace: Pace) -> (Int, Text) {
+  files: [(Str, [u8])] = [("a", lines[..split].join("\n")), ("b", lines[split..].join("\n"))]
+  var exit_code = 0, output = ""
+  scenarios.run(main.main, autostart: false, files: files, () => {
+    process = start_command(
+      "--speed {pace.speed} --hiccups {pace.hiccups} --seed {pace.seed} --show-windows a b"
+    )
+    exit_code = process.wait_for_exit(1h) else panic("the replay didn't end")
+    output = process.stdout()
+  })
+
+  (report, some(_)) = output.cut_text(" not placed, ") else panic("a report ends with its counts")
+  (exit_code, report)
+}
+
+test "the final report is the same at any pace, and in any order of files and lines" (
+  steps: List<(Cpu, Few, Bool)>,
+  rivals: List<Rival>,
+  pace: Pace,
+  split: u8,
+) with scenarios {
+  trace = with_rivals(schedule(steps).lines, rivals)
+  var shuffled = copy trace, rng = random.new(pace.seed)
+  rng.shuffle(edit shuffled)
+  expect outcome(shuffled, min(Int(split), trace.size), pace) == outcome(trace, 0, Pace {})
 }
