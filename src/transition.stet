@@ -12,6 +12,9 @@ pub type Number = Int where it >= 1
 
 pub data Transition { number: Number, time: Micros, from: State, to: State }
 
+// Orders transitions by number, then by time, and then by their states, alphabetically.
+pub fn Transition.sort_key(self) -> (Int, Int, Str, Str) { (@number, @time, @from.name, @to.name) }
+
 // Hosts name their guests independently, so the host is part of a vCPU's identity.
 pub data VcpuId { host: Text, guest: Text, index: Size }
 

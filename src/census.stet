@@ -1,0 +1,89 @@
+// What can only be told from all the traces together, and has to be known before the replay.
+import ./traces { Traces }
+import ./transition { Transition, VcpuId }
+
+pub type Census { shared_by_vcpu: Map<VcpuId, Set<Int>> = Map() }
+
+// True if two different transitions have this number.
+spec fn is_shared(number: Int, transitions: [Transition]) -> Bool {
+  any one in transitions {
+    any other in transitions {
+      one.number == number and other.number == number and one != other
+    }
+  }
+}
+
+spec fn is_shared_in(traces: Traces, vcpu: VcpuId, number: Int) -> Bool {
+  traces.by_vcpu.get(vcpu) is some(transitions) and is_shared(number, transitions)
+}
+
+pub spec fn Census.shares(self, vcpu: VcpuId, number: Int) -> Bool {
+  @shared_by_vcpu.get(vcpu) is some(numbers) and numbers.has(number)
+}
+
+pub spec fn Census.is_of(self, traces: Traces) -> Bool {
+  every vcpu: VcpuId {
+    every number: Int { @shares(vcpu, number) == is_shared_in(traces, vcpu, number) }
+  }
+}
+
+pub fn Census.of(traces: Traces) -> Census {
+  claim result.is_of(traces)
+
+  var census = Census {}
+  for vcpu, transitions in traces.by_vcpu {
+    invariant every owner: VcpuId {
+      every number: Int {
+        census.shares(owner, number)
+          == (not _rest.has(owner) and is_shared_in(traces, owner, number))
+      }
+    }
+
+    numbers = find_shared(different(transitions))
+    if not numbers.is_empty() { census.shared_by_vcpu[vcpu] = numbers }
+  }
+
+  census
+}
+
+pub fn Census.shared_numbers(self, vcpu: VcpuId) -> Set<Int> {
+  claim every number: Int { result.has(number) == @shares(vcpu, number) }
+
+  @shared_by_vcpu.get(vcpu) else Set()
+}
+
+// Returns each transition once, in order of number.
+fn different(transitions: [Transition]) -> List<Transition> {
+  claim every transition: Transition { result.has(transition) == transitions.has(transition) }
+  claim is_increasing(result)
+
+  var sorted = transitions.sorted_by(transition => transition.sort_key())
+  sorted.dedup()
+  sorted
+}
+
+spec fn is_increasing(transitions: [Transition]) -> Bool {
+  every j in 0..transitions.size {
+    every i in 0..j {
+      transitions[i].number <= transitions[j].number and transitions[i] != transitions[j]
+    }
+  }
+}
+
+fn find_shared(sorted: [Transition]) -> Set<Int> {
+  proved require is_increasing(sorted)
+  claim every number: Int { result.has(number) == is_shared(number, sorted) }
+
+  var numbers = Set<Int>()
+  for i in 1..sorted.size {
+    invariant every number: Int {
+      numbers.has(number) == any j in 1..i {
+        j < sorted.size and sorted[j - 1].number == number and sorted[j].number == number
+      }
+    }
+
+    if sorted[i - 1].number == sorted[i].number { numbers.add(sorted[i].number) }
+  }
+
+  numbers
+}
