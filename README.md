@@ -50,6 +50,10 @@ Each line is one transition: `SECONDS HOST GUEST VCPU NUMBER FROM TO`. Lines end
 - NUMBER counts that vCPU's transitions, from 1.
 - FROM and TO are `runnable`, `running` or `halted`. The time spent runnable is steal time.
 
+A vCPU's number is *shared* if the traces give it to transitions that differ in time, FROM or TO. None of those is placed, and each is listed with the reason `its number is shared`. Later transitions aren't held for it, and its times make none of them go back. The time on both sides of it goes uncounted, and the state is unknown until the next transition that's placed. Lines that say the same thing are just repeats.
+
+So **separate captures of one vCPU need separate runs,** since each is numbered from 1.
+
 The lines may be in any order, and in any of the files. The traces are kept in memory: ten million transitions take about 800 MB. Those that can't be placed take more, about 600 MB a million.
 
 ## What's proved
@@ -57,7 +61,7 @@ The lines may be in any order, and in any of the files. The traces are kept in m
 These hold for whatever transitions the accountant receives, in whatever order. They're about calls that finish: there's no proof that the command ends, or that it never panics or runs out of memory.
 
 **Counting**
-- The order of arrival makes no difference to any vCPU's ledger, and nor does how often a transition arrives, unless two different transitions of one vCPU share a number. Then the first to arrive stands, and the other is kept as a conflict.
+- The order of arrival makes no difference to any vCPU's ledger, and nor does how often a transition arrives.
 - Recording a transition again changes nothing but the count of repeats. Asking for a report changes nothing.
 - Nothing is counted when a transition arrives early. It's held only while one before it is missing.
 - The accountant never loses a transition, makes one up or gives one to another vCPU. In its turn, a transition is placed if it changes the state, starts from the known state and doesn't go back in time. Otherwise it's kept as a contradiction, with a reason that's true.

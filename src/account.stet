@@ -4,23 +4,34 @@ import ./transition { Micros, State, Transition }
 
 pub type Contradiction = no_change | goes_back(known_until: Micros) | wrong_state(known: State)
 
-pub data Entry { transition: Transition, contradiction: Contradiction? }
+// What became of one number.
+pub type Entry =
+  | placed(Transition)
+  | refused(Transition, Contradiction)
+  | skipped  // Different transitions share the number, so none of them is entered.
+
+pub fn Entry.transition(self) -> Transition? {
+  match self {
+    :placed(transition) | :refused(transition, _) => transition
+    :skipped => none
+  }
+}
 
 pub data Interval { start: Micros, end: Micros }
 
 pub type Account { pub readonly entries: List<Entry> = [], pub readonly timeline: Timeline }
-  claim every i, entry in @entries { entry.transition.number == i + 1 }
-  claim if @entries.last() is some(last) and last.contradiction is none {
-    @timeline.open.end == last.transition.time
+  claim every i, entry in @entries {
+    if entry.transition() is some(transition) { transition.number == i + 1 }
   }
+  claim if @entries.last() is some(:placed(last)) { @timeline.open.end == last.time }
 
   // Placed transitions are in order of time, and consecutive ones agree on the state between them.
   claim every i, entry in @entries {
-    if entry.contradiction is none { is_counted_by(entry.transition.time, @entries[..i]) }
+    if entry is :placed(transition) { is_counted_by(transition.time, @entries[..i]) }
   }
   claim every i in 1..@entries.size {
-    if @entries[i - 1].contradiction is none and @entries[i].contradiction is none {
-      @entries[i - 1].transition.to == @entries[i].transition.from
+    if @entries[i - 1] is :placed(first) and @entries[i] is :placed(second) {
+      first.to == second.from
     }
   }
 
@@ -49,7 +60,7 @@ pub type Account { pub readonly entries: List<Entry> = [], pub readonly timeline
 // True if no placed transition is later than `time`.
 spec fn is_counted_by(time: Int, entries: [Entry]) -> Bool {
   every entry in entries {
-    entry.contradiction is not none or entry.transition.time <= time
+    if entry is :placed(transition) { transition.time <= time }
   }
 }
 
@@ -62,50 +73,49 @@ spec fn shows_its_time(window: Window, entries: [Entry]) -> Bool {
 // Adds up the part of each interval that lies between `start` and `end`.
 spec fn time_between(start: Int, end: Int, state: State, entries: [Entry]) -> Int {
   if entries.size < 2 { return 0 }
-  first = entries[entries.size - 2]
-  second = entries[entries.size - 1]
-  overlap = max(min(second.transition.time, end) - max(first.transition.time, start), 0)
-  time_between(start, end, state, entries[..entries.size - 1])
-    + (if is_interval(state, first, second) { overlap } else { 0 })
+  earlier = time_between(start, end, state, entries[..entries.size - 1])
+  last = last_interval(state, entries) else return earlier
+  earlier + max(min(last.end, end) - max(last.start, start), 0)
 }
 
-spec fn is_counting(entries: [Entry]) -> Bool {
-  entries.last() is some(last) and last.contradiction is none
-}
+spec fn is_counting(entries: [Entry]) -> Bool { entries.last() is some(:placed(_)) }
 
-// Counting begins at a placed transition that's the first, or that follows a contradiction.
+// Counting begins at a placed transition that doesn't follow another.
 spec fn begins_at(time: Int, entries: [Entry]) -> Bool {
   any i, entry in entries {
-    entry.contradiction is none
-      and entry.transition.time == time
-      and (i == 0 or entries[i - 1].contradiction is not none)
+    entry is :placed(transition)
+      and transition.time == time
+      and (i == 0 or entries[i - 1] is not :placed(_))
   }
 }
 
-// It breaks off at a placed transition that's followed by a contradiction.
+// It breaks off at a placed transition that's followed by a contradiction or a shared number.
 spec fn breaks_off_at(time: Int, entries: [Entry]) -> Bool {
   any i in 1..entries.size {
-    entries[i].contradiction is not none
-      and entries[i - 1].contradiction is none
-      and entries[i - 1].transition.time == time
+    entries[i] is not :placed(_)
+      and entries[i - 1] is :placed(transition)
+      and transition.time == time
   }
 }
 
-// An interval lies between two consecutive transitions, neither of which is a contradiction.
-spec fn is_interval(state: State, first: Entry, second: Entry) -> Bool {
-  first.contradiction is none
-    and second.contradiction is none
-    and first.transition.to == state
-    and second.transition.from == state
+// The interval between the last two entries, if both are placed and it was spent in `state`.
+spec fn last_interval(state: State, entries: [Entry]) -> Interval? {
+  if entries.size >= 2
+      and entries[entries.size - 2] is :placed(first)
+      and entries[entries.size - 1] is :placed(second)
+      and first.to == state
+      and second.from == state {
+    Interval { start: first.time, end: second.time }
+  } else {
+    none
+  }
 }
 
 spec fn time_in(state: State, entries: [Entry]) -> Int {
   if entries.size < 2 { return 0 }
-  first = entries[entries.size - 2]
-  second = entries[entries.size - 1]
-  length = second.transition.time - first.transition.time
-  time_in(state, entries[..entries.size - 1])
-    + (if is_interval(state, first, second) { length } else { 0 })
+  earlier = time_in(state, entries[..entries.size - 1])
+  last = last_interval(state, entries) else return earlier
+  earlier + last.end - last.start
 }
 
 pub fn Account.new(window_length: WindowLength) -> Account {
@@ -116,13 +126,12 @@ pub fn Account.new(window_length: WindowLength) -> Account {
 
 pub fn Account.next_number(self) -> Int { @entries.size + 1 }
 
-// The state is unknown before the first transition, and after a contradiction.
+// The state is unknown before the first transition, and after a contradiction or a shared number.
 pub fn Account.state(self) -> State? {
-  claim result
-    == if is_counting(@entries) { some(@entries[@entries.size - 1].transition.to) } else { none }
+  claim result == if @entries.last() is some(:placed(last)) { some(last.to) } else { none }
 
-  last = try @entries.last()
-  if last.contradiction is none { last.transition.to } else { none }
+  some(:placed(last)) = @entries.last() else return none
+  last.to
 }
 
 fn Account.contradiction(self, transition: Transition) -> Contradiction? {
@@ -135,34 +144,37 @@ fn Account.contradiction(self, transition: Transition) -> Contradiction? {
 pub fn Account.enter(edit self, transition: Transition) {
   require transition.number == @next_number()
   claim @entries.size == (old @entries).size + 1 and @entries[..@entries.size - 1] == old @entries
-  claim @entries[@entries.size - 1].transition == transition
+  claim @entries[@entries.size - 1].transition() == transition
   claim @timeline.window_length == old @timeline.window_length
 
   // A transition is placed if and only if it fits what's known.
-  claim (@entries[@entries.size - 1].contradiction is none)
+  claim (@entries[@entries.size - 1] is :placed(_))
     == (transition.from != transition.to
       and transition.time >= (old @timeline).now()
       and ((old self).state() is none or (old self).state() == transition.from))
 
   // The reason that's given for a contradiction is true.
-  claim match @entries[@entries.size - 1].contradiction {
-    none => true
-    some(:no_change) => transition.from == transition.to
-    some(:goes_back(known_until)) =>
-      transition.time < known_until and known_until == old @timeline.open.end
-    some(:wrong_state(known)) => known != transition.from and (old self).state() == known
-  }
-
-  contradiction = @contradiction(transition)
-  if contradiction is none {
-    if @state() is some(state) {
-      @timeline.spend(state, transition.time)
-    } else {
-      @timeline.skip_to(transition.time)
+  claim if @entries[@entries.size - 1] is :refused(_, contradiction) {
+    match contradiction {
+      :no_change => transition.from == transition.to
+      :goes_back(known_until) =>
+        transition.time < known_until and known_until == old @timeline.open.end
+      :wrong_state(known) => known != transition.from and (old self).state() == known
     }
   }
 
-  @entries.push(Entry { transition, contradiction })
+  if @contradiction(transition) is some(contradiction) {
+    @entries.push(:refused(transition, contradiction))
+    return
+  }
+
+  if @state() is some(state) {
+    @timeline.spend(state, transition.time)
+  } else {
+    @timeline.skip_to(transition.time)
+  }
+
+  @entries.push(:placed(transition))
   prove every window in @timeline.closed { shows_its_time(window, @entries) } by {
     nothing_later(window.start, window.end, old @timeline.open.end, old @entries)
   }
@@ -175,22 +187,35 @@ pub fn Account.enter(edit self, transition: Transition) {
   )
 }
 
+// Passes over the next number, which is shared. The time on both sides of it goes uncounted.
+pub fn Account.skip(edit self) {
+  claim @entries == old @entries + [Entry.skipped]
+  claim identical(@timeline, old @timeline)
+
+  @entries.push(:skipped)
+}
+
 // Only proofs call this, since a claim can't call a method that edits its receiver.
-fn Account.after(self, transition: Transition) -> Account? {
-  if transition.number != @next_number() { return none }
+fn Account.after(self, step: Transition?) -> Account? {
   var next = copy self
-  next.enter(transition)
+  if step is some(transition) {
+    if transition.number != @next_number() { return none }
+    next.enter(transition)
+  } else {
+    next.skip()
+  }
+
   next
 }
 
-// The account that these entries' transitions make when they're entered in order.
+// The account that's made by entering these entries' transitions in order, and skipping as they do.
 pub spec fn replayed(window_length: WindowLength, entries: [Entry]) -> Account? {
   last = entries.last() else return Account.new(window_length)
-  (try replayed(window_length, entries[..entries.size - 1])).after(last.transition)
+  (try replayed(window_length, entries[..entries.size - 1])).after(last.transition())
 }
 
 pub proof fn same_transitions_replay_alike(window_length: WindowLength, a: [Entry], b: [Entry]) {
-  require a.size == b.size and every i, entry in a { entry.transition == b[i].transition }
+  require a.size == b.size and every i, entry in a { entry.transition() == b[i].transition() }
   claim replayed(window_length, a) == replayed(window_length, b)
 }
 
@@ -206,14 +231,9 @@ proof fn nothing_later(start: Int, end: Int, now: Int, entries: [Entry]) {
 // The intervals that were spent runnable, apart from those of no length.
 pub spec fn waits(entries: [Entry]) -> [Interval] {
   if entries.size < 2 { return [] }
-  first = entries[entries.size - 2]
-  second = entries[entries.size - 1]
   earlier = waits(entries[..entries.size - 1])
-  if is_interval(:runnable, first, second) and first.transition.time < second.transition.time {
-    earlier + [Interval { start: first.transition.time, end: second.transition.time }]
-  } else {
-    earlier
-  }
+  last = last_interval(:runnable, entries) else return earlier
+  if last.start < last.end { earlier + [last] } else { earlier }
 }
 
 // Returns the intervals that make up the steal time, earliest first.
@@ -226,30 +246,34 @@ pub fn Account.steal_intervals(self) -> List<Interval> {
   claim every i in 1..result.size { result[i - 1].end <= result[i].start }
 
   var intervals = List<Interval>(), runnable_since: Micros? = none
-  for at, Entry { transition, contradiction } in @entries {
+  for at, entry in @entries {
     // The list so far is that of the entries so far.
     invariant intervals == waits(@entries[..at])
     invariant intervals.sum(interval => interval.end - interval.start)
       == time_in(:runnable, @entries[..at])
     invariant runnable_since
-      == if is_counting(@entries[..at]) and @entries[at - 1].transition.to == :runnable {
-        some(@entries[at - 1].transition.time)
+      == if @entries[..at].last() is some(:placed(last)) and last.to == :runnable {
+        some(last.time)
       } else {
         none
       }
 
     invariant if intervals.last() is some(last) {
       every i in max(at - 1, 0)..@entries.size {
-        @entries[i].contradiction is not none or last.end <= @entries[i].transition.time
+        if @entries[i] is :placed(later) { last.end <= later.time }
       }
     }
 
-    is_placed = contradiction is none
-    if is_placed and runnable_since is some(start) and start < transition.time {
+    :placed(transition) = entry else {
+      runnable_since = none
+      continue
+    }
+
+    if runnable_since is some(start) and start < transition.time {
       intervals.push(Interval { start, end: transition.time })
     }
 
-    runnable_since = if is_placed and transition.to == :runnable { transition.time } else { none }
+    runnable_since = if transition.to == :runnable { transition.time } else { none }
   }
 
   intervals

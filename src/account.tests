@@ -8,7 +8,7 @@ fn account_of(steps: [(Micros, State, State)]) -> Account {
 }
 
 fn Account.contradictions(self) -> List<Contradiction> {
-  @entries.filter_map(entry => entry.contradiction)
+  @entries.filter_map(entry => if entry is :refused(_, why) { some(why) } else { none })
 }
 
 test "only the time between the first and the last transition is counted" {

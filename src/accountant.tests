@@ -1,11 +1,12 @@
 import concurrency_check { Call, Timing }
-import sim { Sim }
+import sim
 import tasks
+import ./census { Census }
 import ./helpers { traces_of }
 import ./ledger { Ledger }
 import ./runner { Pace }
 import ./timeline { Totals }
-import ./transition { State }
+import ./traces { Traces }
 
 // The accountant's books as they were after its latest request, for `always` to read.
 type Snapshot { books: Books }
@@ -40,7 +41,7 @@ test "at every step, no window holds more than its length, and steal is within t
     7.09 elm web 0 2 runnable running
     """)
   runners = runner.plan(traces, Pace { hiccups: 40, seed: each(1..4) })
-  var books = Books.new(25_000)
+  var books = Books.new(25_000, Census.of(traces))
   began = Clock.monotonic()
   with Accountant = mailbox.new(), Observed = Snapshot { books } {
     simulate(
@@ -71,28 +72,29 @@ test "at every step, no window holds more than its length, and steal is within t
 type Step = report(Transition) | read_ledger
 type Answer = receipt(Receipt) | ledger(steal: Int, held: List<Int>, conflicts: Int)
 
-// The spec's rules for one vCPU whose states agree. It keeps only the order of first arrival.
-data Model { arrived: List<Transition> = [] }
+// The spec's rules for one vCPU whose states agree. It keeps only what has arrived.
+data Model { shared_number: Int, arrived: List<Transition> = [] }
 
 fn Model.numbered(self, number: Int) -> Transition? {
+  if number == @shared_number { return none }
   @arrived.first_where(transition => transition.number == number)
 }
 
 fn Model.has_gap_before(self, number: Int) -> Bool {
-  any earlier in 1..number { @numbered(earlier) is none }
+  any earlier in 1..number { earlier != @shared_number and @numbered(earlier) is none }
 }
 
 fn Model.report(edit self, transition: Transition) -> Receipt {
   if @arrived.has(transition) { return :repeated }
-  is_taken = @numbered(transition.number) is not none
   @arrived.push(transition)
-  if is_taken { :conflict } else if @has_gap_before(transition.number) { :held } else { :entered }
+  if transition.number == @shared_number { return :conflict }
+  if @has_gap_before(transition.number) { :held } else { :entered }
 }
 
 fn Model.ledger(self) -> Answer {
   var steal = 0, held = List<Int>(), conflicts = 0
   for transition in @arrived {
-    if @numbered(transition.number) != transition {
+    if transition.number == @shared_number {
       conflicts += 1
     } else if @has_gap_before(transition.number) {
       held.push(transition.number)
@@ -111,29 +113,36 @@ fn fits(edit model: Model, call: Call<Step, Answer>) -> Bool {
   }
 }
 
-// There are two versions of each of five transitions, so callers often repeat or contest one.
-fn any_transition() -> Transition {
-  number = Sim.below(5) + 1
-  (from, to) = if number % 2 == 1 {
-    (State.running, State.runnable)
-  } else {
-    (State.runnable, State.running)
-  }
+// Returns five transitions and a rival for one of them, so callers often repeat or contest one.
+fn contested_trace(shared_number: Int) -> Traces {
+  lines = [
+    (1, 10),
+    (2, 22),
+    (3, 30),
+    (4, 44),
+    (5, 50),
+    (shared_number, shared_number * 10 + 7),
+  ].map(((number, time)) => {
+    change = if number % 2 == 1 { "running runnable" } else { "runnable running" }
+    "0.{time.zero_pad(6)} ash web 0 {number} {change}"
+  })
 
-  Transition { number, time: number * 10 + Sim.below(2) * number, from, to }
+  traces_of(lines.join("\n"))
 }
 
 test "some sequential order of the runners' reports explains their receipts and the final ledger" {
   vcpu = VcpuId { host: "ash", guest: "web", index: 0 }
   timing = Timing { gaps: [0ms, 1ms], cancel_one_in: 6, cancel_within: 1ms }
-  var books = Books.new(25)
+  shared_number = each(1..6)
+  traces = contested_trace(shared_number)
+  var books = Books.new(25, Census.of(traces))
   var (_, calls) = with Accountant = mailbox.new() {
     simulate(
       () => tasks.race(
         () => serve(edit books),
         () => {
           tasks.map_index(3, _ => List.filled_by(4, _ => {
-            transition = any_transition()
+            transition = sim.one_of(traces.by_vcpu[vcpu])
             concurrency_check.call_or_unknown(Step.report(transition), timing, _ => {
               Answer.receipt(record(vcpu, transition) catch _ { return none })
             })
@@ -143,12 +152,16 @@ test "some sequential order of the runners' reports explains their receipts and 
     )
   }
 
-  ledger = books.ledgers.get(vcpu) else Ledger.new(25)
+  ledger = books.ledgers.get(vcpu) else Ledger.new(25, Set())
   final = Answer.ledger(
     ledger.account.timeline.totals.steal,
     ledger.held.keys().sorted(),
     ledger.conflicts.size,
   )
   calls.push([concurrency_check.call(Step.read_ledger, Timing { gaps: [1s] }, _ => final)])
-  expect concurrency_check.find_violation(Model {}, concurrency_check.merge(calls), fits) == none
+  expect concurrency_check.find_violation(
+    Model { shared_number },
+    concurrency_check.merge(calls),
+    fits,
+  ) == none
 }

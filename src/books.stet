@@ -1,30 +1,40 @@
 // The ledgers of all the vCPUs.
+import ./census { Census }
 import ./ledger { Ledger, Receipt }
 import ./timeline { WindowLength }
 import ./transition { Transition, VcpuId }
 
 pub type Books {
   pub readonly window_length: WindowLength,
+  pub readonly census: Census,
   pub readonly ledgers: Map<VcpuId, Ledger> = Map(),
   pub readonly repeats: Int = 0,
 }
   claim every _, one in @ledgers { one.account.timeline.window_length == @window_length }
-  claim every method { @window_length == old @window_length }
+  claim every vcpu, one in @ledgers {
+    every number: Int {
+      one.shared_numbers.has(number) == @census.shares(vcpu, number)
+    }
+  }
+  claim every method {
+    @window_length == old @window_length and identical(@census, old @census)
+  }
 
   // A vCPU has no ledger until one of its transitions has arrived.
   claim every _, one in @ledgers {
     any transition: Transition { one.has(transition) }
   }
 
-pub fn Books.new(window_length: WindowLength) -> Books {
+pub fn Books.new(window_length: WindowLength, take census: Census) -> Books {
   claim result.ledgers.is_empty() and result.repeats == 0 and result.window_length == window_length
+  claim identical(result.census, old census)
 
-  Books { window_length }
+  Books { window_length, census }
 }
 
 // The vCPU's ledger, which is empty if none of its transitions has arrived.
 pub spec fn Books.ledger_of(self, vcpu: VcpuId) -> Ledger {
-  @ledgers.get(vcpu) else Ledger.new(@window_length)
+  @ledgers.get(vcpu) else Ledger.new(@window_length, @census.shared_numbers(vcpu))
 }
 
 pub spec fn Books.has(self, vcpu: VcpuId, transition: Transition) -> Bool {
@@ -63,7 +73,9 @@ pub fn Books.record(edit self, vcpu: VcpuId, transition: Transition) -> Receipt 
 
   claim @repeats == old @repeats + (if result == :repeated { 1 } else { 0 })
 
-  receipt = @ledgers.get_or_insert(vcpu, Ledger.new(@window_length)).record(transition)
+  edit own =
+    @ledgers.get_or_insert_by(vcpu, () => Ledger.new(@window_length, @census.shared_numbers(vcpu)))
+  receipt = own.record(transition)
   if receipt == :repeated { @repeats += 1 }
   receipt
 }
@@ -72,6 +84,12 @@ pub fn Books.record(edit self, vcpu: VcpuId, transition: Transition) -> Receipt 
 // often each arrived.
 pub proof fn order_makes_no_difference(a: Books, b: Books) {
   require a.window_length == b.window_length
+  require every vcpu: VcpuId {
+    every number: Int {
+      a.census.shares(vcpu, number) == b.census.shares(vcpu, number)
+    }
+  }
+
   require every vcpu: VcpuId {
     every transition: Transition { a.has(vcpu, transition) == b.has(vcpu, transition) }
   }
@@ -102,7 +120,7 @@ pub fn Books.placed_count(self) -> Int {
 
   var count = 0
   for _, one in @ledgers {
-    count += one.account.entries.count(entry => entry.contradiction is none)
+    count += one.account.entries.count(entry => entry is :placed(_))
   }
 
   count
@@ -120,7 +138,7 @@ pub fn Books.unplaced_count(self) -> Int {
 
   var count = 0
   for _, one in @ledgers {
-    contradictions = one.account.entries.count(entry => entry.contradiction is not none)
+    contradictions = one.account.entries.count(entry => entry is :refused(_, _))
     count += contradictions + one.held.size + one.conflicts.size
   }
 

@@ -1,5 +1,5 @@
 // Takes one vCPU's transitions in any order and any number of times, and enters each in the
-// account once, in its turn.
+// account once, in its turn, unless its number is shared.
 import ./account { Account }
 import ./timeline { WindowLength }
 import ./transition { Number, Transition }
@@ -9,40 +9,46 @@ pub type Receipt =
   | entered   // It was next in order. The account has it, perhaps as a contradiction.
   | held      // One before it is missing.
   | repeated  // It had been recorded before.
-  | conflict  // A different transition has its number.
+  | conflict  // Its number is shared, so it's set aside.
 
 pub type Ledger {
   pub readonly account: Account,
+  pub readonly shared_numbers: Set<Int>,
   pub readonly held: Map<Int, Transition> = Map(),
   pub readonly conflicts: Set<Transition> = Set(),
 }
-  // A transition is only held while one before it is missing.
+  // A transition is only held while one before it is missing, and a shared number isn't missing.
   claim every number, transition in @held {
     transition.number == number and number > @account.entries.size + 1
   }
+  claim not @shared_numbers.has(@account.entries.size + 1)
 
-  // A conflict's number belongs to a different transition.
-  claim every rival in @conflicts {
-    if rival.number <= @account.entries.size {
-      @account.entries[rival.number - 1].transition != rival
-    } else {
-      @held.get(rival.number) is some(first) and first != rival
-    }
-  }
+  // A transition with a shared number is never entered or held, and no other is set aside.
+  claim skips_just(@account, @shared_numbers)
+  claim every number, _ in @held { not @shared_numbers.has(number) }
+  claim every rival in @conflicts { @shared_numbers.has(rival.number) }
 
   // The account depends only on the transitions in it, and not on when they arrived.
   claim account.replayed(@account.timeline.window_length, @account.entries) == @account
 
-pub fn Ledger.new(window_length: WindowLength) -> Ledger {
-  claim result.account.entries.is_empty() and result.held.is_empty() and result.conflicts.is_empty()
-  claim result.account.timeline.window_length == window_length
+spec fn skips_just(account: Account, numbers: Set<Int>) -> Bool {
+  every i, entry in account.entries { (entry is :skipped) == numbers.has(i + 1) }
+}
 
-  Ledger { account: Account.new(window_length) }
+pub fn Ledger.new(window_length: WindowLength, take shared_numbers: Set<Int>) -> Ledger {
+  claim every entry in result.account.entries { entry is :skipped }
+  claim result.held.is_empty() and result.conflicts.is_empty()
+  claim result.account.timeline.window_length == window_length
+  claim identical(result.shared_numbers, old shared_numbers)
+
+  var account = Account.new(window_length)
+  while shared_numbers.has(account.next_number()) { account.skip() }
+  Ledger { account, shared_numbers }
 }
 
 // True if the transition is in the account or is held.
 pub spec fn Ledger.stands(self, transition: Transition) -> Bool {
-  @account.entries.get(transition.number - 1)?.transition == transition
+  (@account.entries.get(transition.number - 1) is some(entry) and entry.transition() == transition)
     or @held.get(transition.number) == transition
 }
 
@@ -51,9 +57,7 @@ pub spec fn Ledger.has(self, transition: Transition) -> Bool {
 }
 
 pub spec fn Ledger.is_placed(self, transition: Transition) -> Bool {
-  @account.entries.get(transition.number - 1) is some(entry)
-    and entry.transition == transition
-    and entry.contradiction is none
+  @account.entries.get(transition.number - 1) is some(:placed(placed)) and placed == transition
 }
 
 pub spec fn Ledger.is_unplaced(self, transition: Transition) -> Bool {
@@ -61,11 +65,11 @@ pub spec fn Ledger.is_unplaced(self, transition: Transition) -> Bool {
 }
 
 pub spec fn Ledger.placed_count(self) -> Int {
-  @account.entries.count(entry => entry.contradiction is none)
+  @account.entries.count(entry => entry is :placed(_))
 }
 
 pub spec fn Ledger.unplaced_count(self) -> Int {
-  @account.entries.count(entry => entry.contradiction is not none) + @held.size + @conflicts.size
+  @account.entries.count(entry => entry is :refused(_, _)) + @held.size + @conflicts.size
 }
 
 pub proof fn none_unplaced(one: Ledger) {
@@ -73,21 +77,21 @@ pub proof fn none_unplaced(one: Ledger) {
     == every transition: Transition { not one.is_unplaced(transition) }
 
   prove every entry in one.account.entries {
-    entry.contradiction is none or one.is_unplaced(entry.transition)
+    if entry is :refused(transition, _) { one.is_unplaced(transition) }
   }
 
   prove every _, transition in one.held { one.is_unplaced(transition) }
   prove every transition in one.conflicts { one.is_unplaced(transition) }
 }
 
-// Returns the transition that was the first to arrive with this number.
-pub fn Ledger.numbered(self, number: Number) -> Transition? {
+// Returns the transition that's entered or held with this number.
+fn Ledger.numbered(self, number: Number) -> Transition? {
   claim every first: Transition {
     (result == first) == (first.number == number and @stands(first))
   }
 
   if number < @account.next_number() {
-    @account.entries[number - 1].transition
+    @account.entries[number - 1].transition()
   } else {
     @held.get(number)
   }
@@ -96,10 +100,11 @@ pub fn Ledger.numbered(self, number: Number) -> Transition? {
 // What happens to a transition that arrives now.
 pub spec fn Ledger.receipt_for(self, arrival: Transition) -> Receipt {
   if @has(arrival) { return :repeated }
-  if arrival.number <= @account.entries.size or @held.has(arrival.number) { return :conflict }
+  if @shared_numbers.has(arrival.number) { return :conflict }
   if arrival.number == @account.entries.size + 1 { :entered } else { :held }
 }
 
+// Panics if two different transitions arrive with a number that it wasn't told is shared.
 pub fn Ledger.record(edit self, arrival: Transition) -> Receipt {
   claim result == (old self).receipt_for(arrival)
 
@@ -113,26 +118,22 @@ pub fn Ledger.record(edit self, arrival: Transition) -> Receipt {
   // Nothing is counted until the next transition in order arrives.
   claim if arrival.number != (old @account).entries.size + 1 { identical(@account, old @account) }
 
-  // What was entered stays as it was, and the first to arrive with a number keeps it.
+  // What was entered stays as it was, and what was entered or held is never set aside.
   claim (old @account.entries).is_prefix_of(@account.entries)
   claim every first: Transition {
     if (old self).stands(first) { @stands(first) }
   }
 
-  // A transition is only set aside as a conflict if its number was taken.
-  claim every other in @conflicts {
-    (old @conflicts).has(other)
-      or (other == arrival
-        and (arrival.number <= (old @account).entries.size or (old @held).has(arrival.number)))
+  claim @account.timeline.window_length == old @account.timeline.window_length
+  claim identical(@shared_numbers, old @shared_numbers)
+
+  if @shared_numbers.has(arrival.number) {
+    return if @conflicts.add(arrival) { :conflict } else { :repeated }
   }
 
-  claim @account.timeline.window_length == old @account.timeline.window_length
-
-  if @conflicts.has(arrival) { return :repeated }
   if @numbered(arrival.number) is some(first) {
-    if first == arrival { return :repeated }
-    @conflicts.add(arrival)
-    return :conflict
+    if first != arrival { panic("the census finds every shared number") }
+    return :repeated
   }
 
   if arrival.number > @account.next_number() {
@@ -141,7 +142,7 @@ pub fn Ledger.record(edit self, arrival: Transition) -> Receipt {
   }
 
   @account.enter(arrival)
-  while @held.swap_remove(@account.next_number()) is some(waiting) {
+  loop {
     invariant every number, transition in @held {
       transition.number == number and number > @account.entries.size
     }
@@ -153,24 +154,21 @@ pub fn Ledger.record(edit self, arrival: Transition) -> Receipt {
       if (old self).stands(first) { @stands(first) }
     }
 
-    @account.enter(waiting)
+    if @shared_numbers.has(@account.next_number()) {
+      @account.skip()
+    } else {
+      @account.enter(@held.swap_remove(@account.next_number()) else break)
+    }
   }
 
   :entered
-}
-
-pub spec fn Ledger.has_distinct_numbers(self) -> Bool {
-  every one: Transition {
-    every other: Transition {
-      if @has(one) and @has(other) and one.number == other.number { one == other }
-    }
-  }
 }
 
 // Two ledgers that were given the same transitions are equal, whatever the order and however often
 // each arrived.
 pub proof fn order_makes_no_difference(a: Ledger, b: Ledger) {
   require a.account.timeline.window_length == b.account.timeline.window_length
+  require a.shared_numbers == b.shared_numbers
   require every transition: Transition { a.has(transition) == b.has(transition) }
   claim a == b
 
@@ -187,19 +185,20 @@ proof fn is_contained(a: Ledger, b: Ledger) {
     if a.has(transition) { b.has(transition) }
   }
 
-  require b.has_distinct_numbers()
-  claim b.conflicts.is_empty()
+  require a.shared_numbers == b.shared_numbers
+  claim every rival in a.conflicts { b.conflicts.has(rival) }
   claim a.account.entries.size <= b.account.entries.size
-  claim every i, entry in a.account.entries { b.account.entries[i].transition == entry.transition }
+  claim every i, entry in a.account.entries {
+    b.account.entries[i].transition() == entry.transition()
+  }
+
   claim every number, transition in a.held {
     number <= b.account.entries.size or b.held.get(number) == transition
   }
 
-  // A conflict would share its number with the transition that stands.
-  prove every rival in b.conflicts { false } by { prove b.has(rival) }
-
   // Otherwise `b` would have the transition that's next in order, and not have entered it.
-  if b.account.entries.size < a.account.entries.size {
-    prove b.has(a.account.entries[b.account.entries.size].transition)
+  if a.account.entries.get(b.account.entries.size) is some(entry)
+      and entry.transition() is some(next) {
+    prove b.has(next)
   }
 }

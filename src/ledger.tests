@@ -1,4 +1,4 @@
-import ./account { Contradiction }
+import ./account { Entry }
 import ./timeline { Totals }
 import ./transition { State }
 
@@ -8,7 +8,7 @@ const is_preempted = Transition { number: 3, time: 20, from: :running, to: :runn
 const runs_again = Transition { number: 4, time: 25, from: :runnable, to: :running }
 
 test "early transitions are held until the gap is filled" {
-  var ledger = Ledger.new(100)
+  var ledger = Ledger.new(100, Set())
   expect ledger.record(wakes) == :entered
   expect ledger.record(runs_again) == :held
   expect ledger.record(is_preempted) == :held
@@ -19,15 +19,15 @@ test "early transitions are held until the gap is filled" {
   expect ledger.held.is_empty()
 }
 
-test "a repeat changes nothing, whether the first was placed, held or refused" {
+test "a repeat changes nothing, whether the first was placed, held, refused or set aside" {
   arrivals = [
     wakes,
     Transition { ..runs, from: :halted },
     runs_again,
-    Transition { ..wakes, time: 11 },
-    Transition { ..runs_again, time: 26 },
+    Transition { ..wakes, number: 5 },
+    Transition { ..wakes, number: 5, time: 11 },
   ]
-  var ledger = Ledger.new(100)
+  var ledger = Ledger.new(100, Set.of([5]))
   for arrival in arrivals { _ = ledger.record(arrival) }
   expect ledger.held.size == 1 and ledger.conflicts.size == 2
 
@@ -36,17 +36,24 @@ test "a repeat changes nothing, whether the first was placed, held or refused" {
   expect ledger == before
 }
 
-test "of two transitions with one number, the first to arrive stands" {
-  var ledger = Ledger.new(100)
+test "of two transitions with one number, neither stands" {
+  var ledger = Ledger.new(100, Set.of([2]))
   rival = Transition { ..runs, time: 19 }
   expect [runs, rival, wakes].map(arrival => ledger.record(arrival))
-    == [Receipt.held, Receipt.conflict, Receipt.entered]
-  expect ledger.account.timeline.totals == Totals { steal: 3 }
-  expect ledger.conflicts.keys() == [rival]
+    == [Receipt.conflict, Receipt.conflict, Receipt.entered]
+  expect ledger.account.timeline.totals == Totals {} and ledger.account.state() is none
+  expect ledger.conflicts.keys() == [runs, rival]
+}
+
+test "nothing is held for a shared number, even before its transitions have arrived" {
+  var ledger = Ledger.new(100, Set.of([1, 2]))
+  expect [is_preempted, runs_again].map(arrival => ledger.record(arrival))
+    == [Receipt.entered, Receipt.entered]
+  expect ledger.account.timeline.totals == Totals { steal: 5 }
 }
 
 test "the highest number is simply held" {
-  var ledger = Ledger.new(100)
+  var ledger = Ledger.new(100, Set())
   expect ledger.record(Transition { ..wakes, number: Int.max_value() }) == :held
 }
 
@@ -55,14 +62,14 @@ test "the order of arrival makes no difference" (
   steps: List<(u8, Bool, State, State)>,
   picks: List<u8>,
 ) {
-  var trace = List<Transition>(), time = 0, in_order = Ledger.new(100)
+  var trace = List<Transition>(), time = 0, in_order = Ledger.new(100, Set())
   for i, (gap, goes_back, from, to) in steps {
     time = if goes_back { max(time - gap, 0) } else { time + gap }
     trace.push(Transition { number: i + 1, time, from, to })
     _ = in_order.record(trace[i])
   }
 
-  var shuffled = Ledger.new(100)
+  var shuffled = Ledger.new(100, Set())
   if not trace.is_empty() {
     for pick in picks { _ = shuffled.record(trace[Int(pick) % trace.size]) }
   }
@@ -72,10 +79,15 @@ test "the order of arrival makes no difference" (
 }
 
 test "a time that goes back is refused in its turn, in every order of arrival" {
-  var waiting: List<Transition> = [wakes, runs, Transition { ..is_preempted, time: 12 }, runs_again]
-  var ledger = Ledger.new(100)
+  goes_back = Transition { ..is_preempted, time: 12 }
+  var waiting: List<Transition> = [wakes, runs, goes_back, runs_again]
+  var ledger = Ledger.new(100, Set())
   while not waiting.is_empty() { _ = ledger.record(waiting.remove(each(0..waiting.size))) }
-  expect ledger.account.entries.map(entry => entry.contradiction)
-    == [none, none, some(Contradiction.goes_back(13)), none]
+  expect ledger.account.entries == [
+    Entry.placed(wakes),
+    Entry.placed(runs),
+    Entry.refused(goes_back, :goes_back(13)),
+    Entry.placed(runs_again),
+  ]
   expect ledger.account.timeline.totals == Totals { steal: 3 }
 }

@@ -8,6 +8,7 @@ import unix { SignalKind }
 import server/mailbox
 import ./accountant { Accountant }
 import ./books { Books }
+import ./census { Census }
 import ./report { Layout }
 import ./runner { HiccupPercent, Pace, Runner, Speed }
 import ./traces { Traces }
@@ -116,9 +117,10 @@ fn run(options: Options, asks: SignalQueue) -> u8 {
   }
 
   pace = Pace { speed: options.speed, hiccups: options.hiccups, seed: options.seed }
-  runners = runner.plan(read_traces(options.traces), pace)
+  traces = read_traces(options.traces)
+  var books = Books.new(options.window.micros(), Census.of(traces))
+  runners = runner.plan(traces, pace)
   layout = Layout { longest: options.longest, has_windows: options.show_windows }
-  var books = Books.new(options.window.micros())
   (_, stopped_by) =
     sockets.until_signal([:int, :term], 5s, () => { replay(runners, edit books, layout, asks) })
 

@@ -269,8 +269,9 @@ test "however often the operator asks, they're answered, and the runners get hal
 
 test "a replay runs to its end, even if a wait for the operator's signals fails"
     with Signals = FakeSignals.new(), Stdout = FakeStdout.new() {
-  runners = runner.plan(traces_of(ash), Pace {})
-  var books = Books.new(1_000_000)
+  traces = traces_of(ash)
+  runners = runner.plan(traces, Pace {})
+  var books = Books.new(1_000_000, Census.of(traces))
   Signals.received.answer_next(:malformed)
   sockets.receive_signals([:usr1], asks => replay(runners, edit books, Layout { longest: 0 }, asks))
   expect books.placed_count() == 5

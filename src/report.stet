@@ -232,47 +232,41 @@ fn unplaced(ledger: Ledger) -> List<(Transition, Text)> {
   claim result.size == ledger.unplaced_count()
 
   var found = List<(Transition, Text)>()
+  for rival in ledger.conflicts {
+    invariant every transition: Transition {
+      found.count(item => item.0 == transition)
+        == if ledger.conflicts.has(transition) and not _rest.has(transition) { 1 } else { 0 }
+    }
+
+    found.push((rival, "its number is shared"))
+  }
+
+  // Only these can tie on their numbers, and the sort at the end is stable.
+  found.sort_by(((transition, _)) => transition.sort_key())
+
   for at, entry in ledger.account.entries {
     invariant found.size
-      == ledger.account.entries[..at].count(done => done.contradiction is not none)
+      == ledger.conflicts.size + ledger.account.entries[..at].count(done => done is :refused(_, _))
     invariant every transition: Transition {
       found.count(item => item.0 == transition)
         == if ledger.is_unplaced(transition)
-            and ledger.stands(transition)
-            and transition.number <= at {
+            and (ledger.conflicts.has(transition) or transition.number <= at) {
               1
             } else {
               0
             }
     }
 
-    if entry.contradiction is some(why) { found.push((entry.transition, explain(why))) }
+    if entry is :refused(transition, why) { found.push((transition, explain(why))) }
   }
 
   for _, held in ledger.held {
     invariant every transition: Transition {
       found.count(item => item.0 == transition)
-        == if ledger.is_unplaced(transition)
-            and ledger.stands(transition)
-            and not _rest.has(transition.number) {
-              1
-            } else {
-              0
-            }
+        == if ledger.is_unplaced(transition) and not _rest.has(transition.number) { 1 } else { 0 }
     }
 
     found.push((held, "held: number {ledger.account.next_number()} hasn't arrived"))
-  }
-
-  for rival in ledger.conflicts {
-    invariant every transition: Transition {
-      found.count(item => item.0 == transition)
-        == if ledger.is_unplaced(transition) and not _rest.has(transition) { 1 } else { 0 }
-    }
-
-    Transition { time, from, to, .. } =
-      ledger.numbered(rival.number) else panic("a conflict's number is taken")
-    found.push((rival, "its number was taken by {seconds(time)} {from.name} {to.name}"))
   }
 
   found.sort_by_int(((transition, _)) => transition.number)

@@ -1,8 +1,10 @@
+import ./census { Census }
 import ./helpers { traces_of }
 
 fn books_of(trace: Str) -> Books {
-  var books = Books.new(1_000_000)
-  for vcpu, transitions in traces_of(trace).by_vcpu {
+  traces = traces_of(trace)
+  var books = Books.new(1_000_000, Census.of(traces))
+  for vcpu, transitions in traces.by_vcpu {
     for transition in transitions { _ = books.record(vcpu, transition) }
   }
 
@@ -64,31 +66,35 @@ test "a guest's total may be too large for an Int" {
 test "each transition that isn't placed is listed once, with the reason" {
   books = books_of("""
     1 ash web 0 1 halted runnable
-    1.5 ash web 0 1 halted runnable
-    1.5 ash web 0 1 halted runnable
     2 ash web 0 2 halted running
     0.5 ash web 0 3 running halted
     3 ash web 0 4 halted halted
+    8 ash web 0 7 running halted
+    8 ash web 0 7 running halted
     7 ash web 0 7 running halted
     6 ash web 0 6 runnable running
-    8 ash web 0 7 running halted
+    9 ash web 0 8 halted runnable
+    1.5 ash web 1 1 halted runnable
+    1 ash web 1 1 halted runnable
     """)
   text = render(books, Layout { longest: 1 })
-  expect text.contains("-  unknown\n")
+  expect text.contains("0  0.000000  0.000000  0.000000       -  unknown\n")
   expect text.ends_with("""
     Longest steal intervals: none
 
     Transitions that couldn't be placed
     HOST  GUEST  VCPU  NUMBER      TIME  FROM      TO        WHY
-    ash   web       0       1  1.500000  halted    runnable  its number was taken by 1.000000 halted runnable
     ash   web       0       2  2.000000  halted    running   the vCPU was runnable
     ash   web       0       3  0.500000  running   halted    it's earlier than the last one placed, at 1.000000
     ash   web       0       4  3.000000  halted    halted    it doesn't change the state
     ash   web       0       6  6.000000  runnable  running   held: number 5 hasn't arrived
-    ash   web       0       7  7.000000  running   halted    held: number 5 hasn't arrived
-    ash   web       0       7  8.000000  running   halted    its number was taken by 7.000000 running halted
+    ash   web       0       7  7.000000  running   halted    its number is shared
+    ash   web       0       7  8.000000  running   halted    its number is shared
+    ash   web       0       8  9.000000  halted    runnable  held: number 5 hasn't arrived
+    ash   web       1       1  1.000000  halted    runnable  its number is shared
+    ash   web       1       1  1.500000  halted    runnable  its number is shared
 
-    1 placed, 7 not placed, 1 repeat ignored
+    1 placed, 9 not placed, 1 repeat ignored
 
     """)
 }
