@@ -54,6 +54,8 @@ A vCPU's number is *shared* if the traces give it to transitions that differ in 
 
 So **separate captures of one vCPU need separate runs,** since each is numbered from 1.
 
+Times are believed. If one is far ahead, or a vCPU's first is far too early, the replay waits for it, and the jump can be counted like any other interval.
+
 The lines may be in any order, and in any of the files. The traces are kept in memory: ten million transitions take about 800 MB. Those that can't be placed take more, about 600 MB a million.
 
 ## What's proved
