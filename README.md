@@ -29,7 +29,9 @@ Shows how long each virtual CPU sat ready to run while another guest held its co
 
     12 placed, 1 not placed, 0 repeats ignored
 
-During the replay, Ctrl-\ or SIGUSR1 prints a report so far. Ctrl-C or SIGTERM prints one and stops.
+During the replay, Ctrl-\ or SIGUSR1 prints a report so far. Ctrl-C or SIGTERM prints one and stops. Its last line also counts the different transitions that were read and haven't arrived at all:
+
+    12 placed, 1 not placed, 3 repeats ignored, 40 still to arrive
 
 | Option | Default | Meaning |
 |-|-|-|

@@ -144,3 +144,10 @@ pub fn Books.unplaced_count(self) -> Int {
 
   count
 }
+
+// Counts the different transitions that were read, and haven't arrived at all.
+pub fn Books.to_arrive_count(self) -> Int {
+  claim @placed_count() + @unplaced_count() + result == @census.size
+
+  @census.size - @placed_count() - @unplaced_count()
+}

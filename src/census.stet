@@ -2,7 +2,10 @@
 import ./traces { Traces }
 import ./transition { Transition, VcpuId }
 
-pub type Census { shared_by_vcpu: Map<VcpuId, Set<Int>> = Map() }
+pub type Census {
+  pub readonly size: Int = 0,  // The number of different transitions, of all the vCPUs.
+  shared_by_vcpu: Map<VcpuId, Set<Int>> = Map(),
+}
 
 // True if two different transitions have this number.
 spec fn is_shared(number: Int, transitions: [Transition]) -> Bool {
@@ -39,7 +42,9 @@ pub fn Census.of(traces: Traces) -> Census {
       }
     }
 
-    numbers = find_shared(different(transitions))
+    sorted = different(transitions)
+    census.size += sorted.size
+    numbers = find_shared(sorted)
     if not numbers.is_empty() { census.shared_by_vcpu[vcpu] = numbers }
   }
 

@@ -18,6 +18,7 @@ test "a number is shared if one vCPU's transitions differ in time, FROM or TO" {
     6 ash db 1 5 runnable running
     7 elm db 0 5 runnable running
     """))
+  expect census.size == 10
   expect shared_in(census, "ash", 0) == [1, 2, 3]
   expect shared_in(census, "ash", 1).is_empty() and shared_in(census, "elm", 0).is_empty()
 }

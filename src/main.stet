@@ -124,8 +124,9 @@ fn run(options: Options, asks: SignalQueue) -> u8 {
   (_, stopped_by) =
     sockets.until_signal([:int, :term], 5s, () => { replay(runners, edit books, layout, asks) })
 
-  heading = if stopped_by is none { "Final" } else { "Stopped early" }
-  print_report("== {heading} ==\n{report.render(books, layout)}")
+  is_final = stopped_by is none
+  heading = if is_final { "Final" } else { "Stopped early" }
+  print_report("== {heading} ==\n{report.render(books, Layout { ..layout, is_final })}")
   if stopped_by is some(signal) { Signals.exit_with_signal(signal) }
   if books.unplaced_count() == 0 { 0 } else { 1 }
 }

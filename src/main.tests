@@ -141,7 +141,7 @@ test "the operator gets a report so far on request, and the replay goes on" with
     expect first.contains(
       "web       0  0.000000  0.000000  0.000000       -  runnable since 10.000000\n"
     )
-    expect first.ends_with("4 placed, 0 not placed, 0 repeats ignored\n\n")
+    expect first.ends_with("4 placed, 0 not placed, 0 repeats ignored, 3 still to arrive\n\n")
     expect second.contains(
       "web       0  2.000000  0.000000  0.000000   100.0  running since 12.000000\n"
     )
@@ -195,7 +195,7 @@ test "a report so far lists a held transition, and counts it once the gap is fil
       HOST  GUEST  VCPU  NUMBER       TIME  FROM     TO        WHY
       ash   web       0       3  11.010000  running  runnable  held: number 2 hasn't arrived
 
-      1 placed, 1 not placed, 0 repeats ignored
+      1 placed, 1 not placed, 0 repeats ignored, 2 still to arrive
 
       == So far ==
       Seconds per vCPU
@@ -212,7 +212,7 @@ test "a report so far lists a held transition, and counts it once the gap is fil
 
       Transitions that couldn't be placed: none
 
-      3 placed, 0 not placed, 0 repeats ignored
+      3 placed, 0 not placed, 0 repeats ignored, 1 still to arrive
 
 
       """
@@ -295,7 +295,8 @@ test "a replay that's stopped prints what it has, and ends by the signal" with s
     process.signal(signal)
     expect process.wait_for_exit(1s) == exit_code
     expect process.stdout().starts_with("== Stopped early ==\n")
-    expect process.stdout().ends_with("\n6 placed, 0 not placed, 0 repeats ignored\n")
+    expect process.stdout()
+      .ends_with("\n6 placed, 0 not placed, 0 repeats ignored, 1 still to arrive\n")
   })
 }
 

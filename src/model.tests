@@ -244,3 +244,59 @@ test "the final report is the same at any pace, and in any order of files and li
   rng.shuffle(edit shuffled)
   expect outcome(shuffled, min(Int(split), trace.size), pace) == outcome(trace, 0, Pace {})
 }
+
+// Returns the numbers in a report's last line.
+fn counts(report: Str) -> List<Int> {
+  last = report.trim().lines().last() else panic("a report ends with its counts")
+  last.words().filter_map(word => word.to_int())
+}
+
+// Returns each vCPU's steal, running and halted time, in seconds.
+fn totals(report: Str) -> Map<Text, List<Int>> {
+  Map.of(rows(report, "Seconds per vCPU", 6), row => {
+    words = row.words().list()
+    (words[..3].join(" "), words[3..].map(word => whole(word.trim_suffix(".000000"))))
+  })
+}
+
+test "every report accounts for each different line, and none takes back what another showed" (
+  steps: List<(Cpu, Few, Bool)>,
+  rivals: List<Rival>,
+  pauses: List<Few>,
+  seed: u8,
+) with scenarios {
+  trace = with_rivals(schedule(steps).lines, rivals.first_items(steps.size / 3 + 1))
+  var output = ""
+  scenarios.run(main.main, autostart: false, files: [("trace", trace.join("\n"))], () => {
+    process = start_command("--hiccups 70 --seed {seed} --longest 1000000 trace")
+    for pause in pauses {
+      if process.wait_for_exit(pause * 1s + 30ms) is not none { break }
+      process.signal(:usr1)
+    }
+
+    expect process.wait_for_exit(1h) is not none
+    output = process.stdout()
+  })
+
+  reports = output.split_text("== ").list()[1..]
+  for i, report in reports {
+    match counts(report)[..] {
+      [placed, unplaced, _] =>
+        expect report.starts_with("Final") and placed + unplaced == Set.of(trace).size
+      [placed, unplaced, _, to_arrive] => {
+        expect report.starts_with("So far") and to_arrive >= 0
+        expect placed + unplaced + to_arrive == Set.of(trace).size
+      }
+      else => panic("expected three counts or four")
+    }
+
+    next = reports.get(i + 1) else break
+    for row in rows(report, "Longest steal intervals", 6) {
+      expect rows(next, "Longest steal intervals", 6).has(row)
+    }
+
+    for vcpu, shown in totals(report) {
+      expect every column in 0..3 { shown[column] <= totals(next)[vcpu][column] }
+    }
+  }
+}

@@ -6,11 +6,11 @@ import ./ledger { Ledger }
 import ./timeline { Totals, Window }
 import ./transition { Transition, VcpuId }
 
-pub data Layout { longest: Size, has_windows: Bool = false }
+pub data Layout { longest: Size, has_windows: Bool = false, is_final: Bool = false }
 
 pub fn render(books: Books, layout: Layout) -> Text {
   // Whatever the layout, it lists the transitions that aren't placed, and ends with the counts.
-  claim result.ends_with(tally(books))
+  claim result.ends_with(tally(books, layout.is_final))
   claim any unplaced_section(listed, _) returned table {
     identical(listed, books) and result.contains(table)
   }
@@ -24,7 +24,7 @@ pub fn render(books: Books, layout: Layout) -> Text {
   if layout.has_windows { sections.push(window_section(books, vcpus)) }
   if layout.longest > 0 { sections.push(longest_section(books, vcpus, layout.longest)) }
   sections.push(unplaced_section(books, vcpus))
-  sections.push(tally(books))
+  sections.push(tally(books, layout.is_final))
   sections.join("\n")
 }
 
@@ -281,13 +281,17 @@ fn explain(contradiction: Contradiction) -> Text {
   }
 }
 
-fn tally(books: Books) -> Text {
+fn tally(books: Books, is_final: Bool) -> Text {
   claim result.starts_with(
     "{books.placed_count()} placed, {books.unplaced_count()} not placed, {books.repeats} repeat"
   )
+  claim result.ends_with(
+    if is_final { " ignored\n" } else { ", {books.to_arrive_count()} still to arrive\n" }
+  )
 
   repeats = if books.repeats == 1 { "1 repeat" } else { "{books.repeats} repeats" }
-  "{books.placed_count()} placed, {books.unplaced_count()} not placed, {repeats} ignored\n"
+  counts = "{books.placed_count()} placed, {books.unplaced_count()} not placed, {repeats} ignored"
+  if is_final { "{counts}\n" } else { "{counts}, {books.to_arrive_count()} still to arrive\n" }
 }
 
 type Column = left(Text) | right(Text)

@@ -25,7 +25,7 @@ test "vCPUs are sorted and added up by guest, and the longest intervals come fir
     4 ash web 2 5 runnable running
     9 ash db 0 1 running halted
     """)
-  expect render(books, Layout { longest: 3 }) == """
+  expect render(books, Layout { longest: 3, is_final: true }) == """
     Seconds per vCPU
     HOST  GUEST  VCPU     STEAL   RUNNING    HALTED  STEAL%  LAST STATE
     ash   db        0  0.000000  0.000000  0.000000       -  halted since 9.000000
@@ -77,7 +77,7 @@ test "each transition that isn't placed is listed once, with the reason" {
     1.5 ash web 1 1 halted runnable
     1 ash web 1 1 halted runnable
     """)
-  text = render(books, Layout { longest: 1 })
+  text = render(books, Layout { longest: 1, is_final: true })
   expect text.contains("0  0.000000  0.000000  0.000000       -  unknown\n")
   expect text.ends_with("""
     Longest steal intervals: none
@@ -114,4 +114,10 @@ test "windows are listed on request" {
 
     Transitions
     """)
+}
+
+test "a report that isn't final says what's still to arrive, even if nothing is" {
+  books = books_of("1 ash web 0 1 halted runnable\n1.0 ash web 0 1 halted runnable")
+  expect render(books, Layout { longest: 0 })
+    .ends_with("\n1 placed, 0 not placed, 1 repeat ignored, 0 still to arrive\n")
 }

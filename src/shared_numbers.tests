@@ -1,5 +1,6 @@
 // Runs the real main on traces that give one number to several transitions.
-import server/scenarios { CommandResult, run_command }
+import unix { SignalKind }
+import server/scenarios { CommandResult, run_command, start_command }
 import ./main
 
 fn run_on(files: [(Str, [u8])], arguments: Str) -> CommandResult {
@@ -261,4 +262,32 @@ test "a shared number's times make nothing go back, and it leaves the state unkn
 
       """,
   }
+}
+
+test "a report so far counts nothing at a shared number whose rival is still to arrive"
+    with scenarios {
+  trace = """
+    0 ash db 0 1 halted runnable
+    1 ash db 0 2 runnable running
+    60 ash db 0 2 runnable running
+    60 ash db 0 2 runnable running
+    2 ash db 0 3 running runnable
+    2.5 ash db 0 4 runnable running
+    """
+  signal = each(SignalKind.usr1, SignalKind.term)
+  scenarios.run(main.main, autostart: false, files: [("trace", trace)], () => {
+    process = start_command("--hiccups 0 trace")
+    scenarios.wait(5s)
+    process.signal(signal)
+    scenarios.wait(1s)
+    expect process.stdout()
+      .contains("0  0.500000  0.000000  0.000000   100.0  running since 2.500000\n")
+    expect process.stdout().contains("""
+      ash   db        0       2  1.000000  runnable  running  its number is shared
+
+      3 placed, 1 not placed, 0 repeats ignored, 1 still to arrive
+
+      """)
+    expect process.wait_for_exit(1m) == if signal == :usr1 { 1 } else { 143 }
+  })
 }
