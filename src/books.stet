@@ -41,6 +41,10 @@ pub spec fn Books.has(self, vcpu: VcpuId, transition: Transition) -> Bool {
   @ledgers.get(vcpu) is some(own) and own.has(transition)
 }
 
+pub spec fn Books.arrived_count(self) -> Int {
+  @ledgers.values().sum(one => one.placed_count() + one.unplaced_count())
+}
+
 // True if they have this transition and all that `before` had, and nothing else.
 pub spec fn Books.has_gained(self, before: Books, vcpu: VcpuId, arrival: Transition) -> Bool {
   every owner: VcpuId {
@@ -72,6 +76,7 @@ pub fn Books.record(edit self, vcpu: VcpuId, transition: Transition) -> Receipt 
   }
 
   claim @repeats == old @repeats + (if result == :repeated { 1 } else { 0 })
+  claim @arrived_count() == (old self).arrived_count() + (if result == :repeated { 0 } else { 1 })
 
   edit own =
     @ledgers.get_or_insert_by(vcpu, () => Ledger.new(@window_length, @census.shared_numbers(vcpu)))
@@ -147,6 +152,7 @@ pub fn Books.unplaced_count(self) -> Int {
 
 // Counts the different transitions that were read, and haven't arrived at all.
 pub fn Books.to_arrive_count(self) -> Int {
+  claim result == @census.size - @arrived_count()
   claim @placed_count() + @unplaced_count() + result == @census.size
 
   @census.size - @placed_count() - @unplaced_count()

@@ -20,14 +20,17 @@ spec fn is_shared_in(traces: Traces, vcpu: VcpuId, number: Int) -> Bool {
   traces.by_vcpu.get(vcpu) is some(transitions) and is_shared(number, transitions)
 }
 
+spec fn count_different(transitions: [Transition]) -> Int { SpecSet.of(transitions).size() }
+
 pub spec fn Census.shares(self, vcpu: VcpuId, number: Int) -> Bool {
   @shared_by_vcpu.get(vcpu) is some(numbers) and numbers.has(number)
 }
 
 pub spec fn Census.is_of(self, traces: Traces) -> Bool {
-  every vcpu: VcpuId {
-    every number: Int { @shares(vcpu, number) == is_shared_in(traces, vcpu, number) }
-  }
+  @size == traces.by_vcpu.values().sum(transitions => count_different(transitions))
+    and every vcpu: VcpuId {
+      every number: Int { @shares(vcpu, number) == is_shared_in(traces, vcpu, number) }
+    }
 }
 
 pub fn Census.of(traces: Traces) -> Census {
@@ -61,9 +64,13 @@ pub fn Census.shared_numbers(self, vcpu: VcpuId) -> Set<Int> {
 fn different(transitions: [Transition]) -> List<Transition> {
   claim every transition: Transition { result.has(transition) == transitions.has(transition) }
   claim is_increasing(result)
+  claim result.size == count_different(transitions)
 
   var sorted = transitions.sorted_by(transition => transition.sort_key())
   sorted.dedup()
+  spec members = SpecSet.of(transitions).keys()
+  proof pigeonhole(sorted, transition => transition, members)
+  proof pigeonhole(members, transition => transition, sorted)
   sorted
 }
 

@@ -38,11 +38,17 @@ spec fn skips_just(account: Account, numbers: Set<Int>) -> Bool {
 pub fn Ledger.new(window_length: WindowLength, take shared_numbers: Set<Int>) -> Ledger {
   claim every entry in result.account.entries { entry is :skipped }
   claim result.held.is_empty() and result.conflicts.is_empty()
+  claim result.placed_count() == 0 and result.unplaced_count() == 0
   claim result.account.timeline.window_length == window_length
   claim identical(result.shared_numbers, old shared_numbers)
 
   var account = Account.new(window_length)
-  while shared_numbers.has(account.next_number()) { account.skip() }
+  while shared_numbers.has(account.next_number()) {
+    decreases shared_numbers.keys().count(number => number > account.entries.size)
+
+    account.skip()
+  }
+
   Ledger { account, shared_numbers }
 }
 
@@ -115,6 +121,12 @@ pub fn Ledger.record(edit self, arrival: Transition) -> Receipt {
   claim (result == :repeated) == (old self).has(arrival)
   claim if (old self).has(arrival) { identical(self, old self) }
 
+  // Otherwise it adds one to the count of those that are placed, or of those that aren't.
+  claim @placed_count() + @unplaced_count()
+    == (old self).placed_count()
+      + (old self).unplaced_count()
+      + (if result == :repeated { 0 } else { 1 })
+
   // Nothing is counted until the next transition in order arrives.
   claim if arrival.number != (old @account).entries.size + 1 { identical(@account, old @account) }
 
@@ -144,11 +156,15 @@ pub fn Ledger.record(edit self, arrival: Transition) -> Receipt {
   @account.enter(arrival)
   loop {
     invariant every number, transition in @held {
-      transition.number == number and number > @account.entries.size
+      transition.number == number
+        and number > @account.entries.size
+        and not @shared_numbers.has(number)
     }
 
     invariant every other: Transition { @has(other) == (other == arrival or (old self).has(other)) }
 
+    invariant @placed_count() + @unplaced_count()
+      == (old self).placed_count() + (old self).unplaced_count() + 1
     invariant (old @account.entries).is_prefix_of(@account.entries)
     invariant every first: Transition {
       if (old self).stands(first) { @stands(first) }

@@ -42,6 +42,11 @@ claim before report.render(books, _) {
   }
 }
 
+// It also knows the shared numbers, and the count, of the very traces that are replayed.
+claim before report.render(books, _) {
+  any runner.plan(traces, _) returned _ { books.census.is_of(traces) }
+}
+
 fn read_traces(files: [cli.File]) -> Traces {
   var traces = Traces.new()
   for file in files {

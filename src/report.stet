@@ -200,7 +200,8 @@ fn all_unplaced(books: Books, vcpus: [VcpuId]) -> List<Unplaced> {
       }
     }
 
-    invariant items.size == vcpus[..at].sum(done => books.ledger_of(done).unplaced_count())
+    invariant items.size
+      == vcpus[..at].sum(done => books.ledgers.get(done)?.unplaced_count() else 0)
 
     found = unplaced(books.ledgers[vcpu])
     more = found.map(((transition, why)) => Unplaced { vcpu, transition, why })
