@@ -146,6 +146,7 @@ pub fn Account.enter(edit self, transition: Transition) {
   claim @entries.size == (old @entries).size + 1 and @entries[..@entries.size - 1] == old @entries
   claim @entries[@entries.size - 1].transition() == transition
   claim @timeline.window_length == old @timeline.window_length
+  claim @timeline.totals.covers(old @timeline.totals)
 
   // A transition is placed if and only if it fits what's known.
   claim (@entries[@entries.size - 1] is :placed(_))

@@ -2,6 +2,7 @@
 import ./census { Census }
 import ./ledger { Ledger, Receipt }
 import ./timeline { WindowLength }
+import ./traces { Traces }
 import ./transition { Transition, VcpuId }
 
 pub type Books {
@@ -75,6 +76,11 @@ pub fn Books.record(edit self, vcpu: VcpuId, transition: Transition) -> Receipt 
     identical(@ledgers[vcpu].account, (old self).ledger_of(vcpu).account)
   }
 
+  // No time that was counted is taken back.
+  claim @ledgers[vcpu].account.timeline.totals.covers(
+    (old self).ledger_of(vcpu).account.timeline.totals
+  )
+
   claim @repeats == old @repeats + (if result == :repeated { 1 } else { 0 })
   claim @arrived_count() == (old self).arrived_count() + (if result == :repeated { 0 } else { 1 })
 
@@ -112,6 +118,20 @@ pub proof fn order_makes_no_difference(a: Books, b: Books) {
     prove b.ledgers.has(vcpu)
     ledger.order_makes_no_difference(one, b.ledgers[vcpu])
   }
+}
+
+// Intervals lie between placed transitions, so none begins or ends at one that the traces dispute.
+pub proof fn nothing_disputed_is_placed(
+  books: Books,
+  traces: Traces,
+  vcpu: VcpuId,
+  one: Transition,
+  rival: Transition,
+) {
+  require books.census.is_of(traces)
+  require traces.by_vcpu.get(vcpu) is some(recorded) and recorded.has(one) and recorded.has(rival)
+  require one.number == rival.number and one != rival
+  claim if books.ledgers.get(vcpu) is some(own) { not own.is_placed(one) }
 }
 
 pub spec fn Books.are_all_placed(self) -> Bool {

@@ -132,6 +132,7 @@ pub fn Ledger.record(edit self, arrival: Transition) -> Receipt {
 
   // What was entered stays as it was, and what was entered or held is never set aside.
   claim (old @account.entries).is_prefix_of(@account.entries)
+  claim @account.timeline.totals.covers(old @account.timeline.totals)
   claim every first: Transition {
     if (old self).stands(first) { @stands(first) }
   }
@@ -166,6 +167,7 @@ pub fn Ledger.record(edit self, arrival: Transition) -> Receipt {
     invariant @placed_count() + @unplaced_count()
       == (old self).placed_count() + (old self).unplaced_count() + 1
     invariant (old @account.entries).is_prefix_of(@account.entries)
+    invariant @account.timeline.totals.covers(old @account.timeline.totals)
     invariant every first: Transition {
       if (old self).stands(first) { @stands(first) }
     }

@@ -11,6 +11,10 @@ pub spec fn Totals.has_added(self, before: Totals, state: State, time: Int) -> B
     and @halted == before.halted + (if state == :halted { time } else { 0 })
 }
 
+pub spec fn Totals.covers(self, earlier: Totals) -> Bool {
+  @steal >= earlier.steal and @running >= earlier.running and @halted >= earlier.halted
+}
+
 fn Totals.add(edit self, state: State, time: Micros) {
   match state {
     :runnable => @steal += time
