@@ -19,3 +19,22 @@ expect_count() {
 expect_count 10000 ' [0-3]  0\.050000  0\.049000  0\.000000    50\.5  running since 0\.100000$'
 expect_count 2500 ' 4  0\.200000  0\.196000  0\.000000    50\.5$'
 expect_count 1 '^1000000 placed, 0 not placed, [0-9]+ repeats ignored$'
+
+# Two captures of one vCPU share 200,000 numbers, and the second goes on for 100 more.
+capture() {
+  awk -v start="$1" -v count="$2" 'BEGIN {
+    for (number = 1; number <= count; number++)
+      printf "%.6f ash db 0 %d %s\n", start + number / 1000000, number,
+        (number % 2 ? "running runnable" : "runnable running")
+  }'
+}
+
+capture 0 200000 > first
+capture 1 200100 > second
+code=0
+"$PROGRAM" --hiccups 30 first second > out || code=$?
+[ "$code" = 1 ] || { echo "expected exit code 1, but got $code"; exit 1; }
+
+expect_count 1 ' 0  0\.000050  0\.000049  0\.000000    50\.5  running since 1\.200100$'
+expect_count 400000 ' its number is shared$'
+expect_count 1 '^100 placed, 400000 not placed, [0-9]+ repeats ignored$'
