@@ -66,9 +66,11 @@ These hold for whatever transitions the accountant receives, in whatever order. 
 
 **Counting**
 - The order of arrival makes no difference to any vCPU's ledger, and nor does how often a transition arrives.
+- The numbers that are treated as shared are exactly those that the traces give to different transitions of one vCPU. None of those transitions is ever placed or held, so no counted interval begins or ends at one. That no other number arrives with two different transitions is checked on every call.
+- Time that has been counted is never taken back.
 - Recording a transition again changes nothing but the count of repeats. Asking for a report changes nothing.
-- Nothing is counted when a transition arrives early. It's held only while one before it is missing.
-- The accountant never loses a transition, makes one up or gives one to another vCPU. In its turn, a transition is placed if it changes the state, starts from the known state and doesn't go back in time. Otherwise it's kept as a contradiction, with a reason that's true.
+- Nothing is counted when a transition arrives early. It's held only while one before it is missing, whose number isn't shared.
+- The accountant never loses a transition, makes one up or gives one to another vCPU. In its turn, a transition whose number isn't shared is placed if it changes the state, starts from the known state and doesn't go back in time. Otherwise it's kept as a contradiction, with a reason that's true.
 - Steal, running and halted time are each exactly the sum of the intervals between consecutive placed transitions.
 
 **Windows**
@@ -76,7 +78,7 @@ These hold for whatever transitions the accountant receives, in whatever order. 
 - A window begins and ends only at a multiple of `--window`, or where counting begins or breaks off. It closes as soon as the counting reaches such a multiple. The only ones that are longer than `--window` are runs of whole windows spent in one state.
 
 **The report**
-- Every report has one row for each transition that was received and isn't placed, and none for any other. Its last line has the right counts.
+- Every report has one row for each transition that was received and isn't placed, and none for any other. Its last line has the right counts. Still to arrive is the number of different transitions that were read, less those that were received, so with placed and not placed it adds up to that number.
 - A vCPU's steal intervals don't overlap, and add up to exactly its steal time. The ones that are listed are the longest of all the vCPUs', longest first, and as many as were asked for if there are that many.
 - The final report is of the ledgers that the replay left. If it's written, and no signal stopped the replay, the exit code is 0 if every transition that was received is placed, and otherwise 1.
 
@@ -88,7 +90,9 @@ These stop at the tables' rows. What's written in each cell, and how the tables 
 ## What's only tested
 
 - Reading the traces, the pace of the replay, how often hiccups happen, and that the options other than `--window` have their effect.
+- That the whole final report and the exit code are the same at any pace, and in any order of files and lines. What's proved is that the ledgers are.
+- That every report but the final one says what's still to arrive.
 - The signals, that a report so far is printed, and that asking often doesn't stall the replay. One test of the whole command sees a transition held in one report so far, and counted in the next.
-- The report's tables per vCPU, per guest and per window, the order of rows that tie, and the wording. The tables per vCPU and per guest, the longest intervals and the list of transitions that weren't placed are compared with a model, on generated traces.
+- The report's tables per vCPU, per guest and per window, the order of rows that tie, and the wording. The tables per vCPU and per guest, the longest intervals and the list of transitions that weren't placed, with its reasons and its order, are compared with a model, on generated traces.
 - Which failures give the exit codes 2 and 3.
 - The runners and the accountant together. A simulation checks the windows at every step, and that some sequential order of the runners' reports explains the final ledger.
