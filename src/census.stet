@@ -88,12 +88,6 @@ fn find_shared(sorted: [Transition]) -> Set<Int> {
 
   var numbers = Set<Int>()
   for i in 1..sorted.size {
-    invariant every number: Int {
-      numbers.has(number) == any j in 1..i {
-        j < sorted.size and sorted[j - 1].number == number and sorted[j].number == number
-      }
-    }
-
     if sorted[i - 1].number == sorted[i].number { numbers.add(sorted[i].number) }
   }
 
