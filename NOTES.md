@@ -5,13 +5,16 @@ None.
 
 ## Rules that must always hold
 1. Recording the same transition twice changes nothing.
-2. A transition that arrives before the one that precedes it is held, and isn't counted until the gap is filled.
+2. A transition that arrives before the one that precedes it is held, and isn't counted until that one has arrived. The exceptions are a shared number and, with `--write-off`, a lost number. Nothing is held for those.
 3. Each steal interval is counted exactly once, in whatever order its transitions arrive.
 4. In a closed window, a vCPU's steal, running and halted time add up to exactly the window's length. Steal never exceeds wall time.
 5. No transition is silently dropped. Each is placed, or is reported as held, as a contradiction or as having a shared number.
 6. For any traces, the final report and the exit code are the same whatever the seed, the hiccups, the speed and the order of the files and lines. Only the count of repeats may differ.
 7. No counted interval begins or ends at a shared number, and time that a report so far has shown is never taken back.
-8. In every report of one run, placed, not placed and still to arrive add up to the number of different transitions that were read.
+8. In every report of one run, placed, not placed and still to arrive add up to the number of different transitions that were read. Lost numbers are in none of those counts.
+9. Losing lines never makes up time. If any lines are taken out of traces in which every transition is placed, then with `--write-off` all the rest are placed, and every interval that's counted was counted before, in the same state.
+10. In every report with `--write-off`, a vCPU's steal, running, halted and uncounted time add up to exactly the time from its first placed transition to its last.
+11. Only lost numbers are written off, and the final report with `--write-off` lists each in exactly one gap, whatever the seed, the hiccups, the speed and the order of the lines. A vCPU's number is lost if no trace gives it, but one gives that vCPU a higher number.
 
 ## Other rules
 - A malformed line stops the command before the replay, and is named by file and line.
@@ -21,7 +24,9 @@ None.
 - Transitions that aren't placed are listed by vCPU, number and time, and then by FROM and TO, alphabetically.
 - Time before a vCPU's first transition and after its last isn't counted, and so nor is a wait that's still going on.
 - The time on both sides of a contradiction goes uncounted, and counting starts again at the next transition that's placed.
-- A gap that's never filled leaves the rest of its vCPU held. So does a trace whose beginning was cut off.
+- Without `--write-off`, a gap leaves the rest of its vCPU held. So does a trace whose beginning was cut off. Only a final report that lists a held transition is followed by the suggestion to use the option.
+- With `--write-off`, a gap's turn comes as soon as the number before it has had its own, whether or not anything after it has arrived. So a report so far can show the state as unknown, and list the gap with no END.
+- A report so far, or a stopped one, lists and counts just the gaps that have had their turn, of vCPUs with a transition that has arrived.
 - A guest doesn't move between hosts. Guests of one name on two hosts are two guests.
 - After a report so far, the next one waits for as long as that one took to make, so the replay gets at least half of the time. Requests that come meanwhile are answered together.
 - A report so far, or one that's printed when the replay is stopped, lists only the transitions that have arrived, even of those with a shared number. The others are just counted, as still to arrive.
