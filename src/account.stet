@@ -1,6 +1,6 @@
 // Takes one vCPU's transitions in the order of their numbers, and counts the time between them.
 import ./timeline { Timeline, Window, WindowLength }
-import ./transition { Micros, State, Transition }
+import ./transition { Micros, Number, State, Transition }
 
 pub type Contradiction = no_change | goes_back(known_until: Micros) | wrong_state(known: State)
 
@@ -8,21 +8,46 @@ pub type Contradiction = no_change | goes_back(known_until: Micros) | wrong_stat
 pub type Entry =
   | placed(Transition)
   | refused(Transition, Contradiction)
-  | skipped  // Different transitions share the number, so none of them is entered.
+  | skipped(Number)  // Different transitions share the number, so none of them is entered.
 
 pub fn Entry.transition(self) -> Transition? {
   match self {
     :placed(transition) | :refused(transition, _) => transition
-    :skipped => none
+    :skipped(_) => none
   }
+}
+
+pub fn Entry.last_number(self) -> Number {
+  match self {
+    :placed(transition) | :refused(transition, _) => transition.number
+    :skipped(number) => number
+  }
+}
+
+pub spec fn Entry.first_number(self) -> Int { @last_number() }
+
+pub spec fn Entry.covers(self, number: Int) -> Bool { @first_number() <= number <= @last_number() }
+
+// True if they're the same, but for whether a transition was placed or refused.
+pub spec fn Entry.is_like(self, other: Entry) -> Bool {
+  if @transition() is some(transition) { other.transition() == transition } else { other == self }
 }
 
 pub data Interval { start: Micros, end: Micros }
 
-pub type Account { pub readonly entries: List<Entry> = [], pub readonly timeline: Timeline }
-  claim every i, entry in @entries {
-    if entry.transition() is some(transition) { transition.number == i + 1 }
+pub type Account {
+  pub readonly entries: List<Entry> = [],
+  pub readonly last_number: Int = 0,  // The highest that has had its turn.
+  pub readonly timeline: Timeline,
+}
+  // Each number up to that one is in exactly one entry, and they're in order.
+  claim @last_number == last_number_in(@entries)
+  claim every i, entry in @entries { entry.first_number() == last_number_in(@entries[..i]) + 1 }
+  claim every entry in @entries { entry.last_number() <= @last_number }
+  claim every j in 0..@entries.size {
+    every i in 0..j { @entries[i].last_number() < @entries[j].first_number() }
   }
+
   claim if @entries.last() is some(:placed(last)) { @timeline.open.end == last.time }
 
   // Placed transitions are in order of time, and consecutive ones agree on the state between them.
@@ -56,6 +81,10 @@ pub type Account { pub readonly entries: List<Entry> = [], pub readonly timeline
   claim every window in @timeline.closed { shows_its_time(window, @entries) }
   claim shows_its_time(@timeline.open, @entries)
   claim is_counted_by(@timeline.open.end, @entries)
+
+pub spec fn last_number_in(entries: [Entry]) -> Int {
+  if entries.last() is some(last) { last.last_number() } else { 0 }
+}
 
 // True if no placed transition is later than `time`.
 spec fn is_counted_by(time: Int, entries: [Entry]) -> Bool {
@@ -124,7 +153,19 @@ pub fn Account.new(window_length: WindowLength) -> Account {
   Account { timeline: Timeline.new(window_length) }
 }
 
-pub fn Account.next_number(self) -> Int { @entries.size + 1 }
+// There's none once the highest number that a trace can give has had its turn.
+pub fn Account.next_number(self) -> Number? { Number.of(try @last_number.checked_add(1)) }
+
+// Returns the entry for a number that has had its turn.
+pub fn Account.entry_for(self, number: Number) -> Entry {
+  require number <= @last_number
+  claim @entries.has(result) and result.covers(number)
+  claim every entry in @entries {
+    if entry.covers(number) { entry == result }
+  }
+
+  @entries[@entries.partition_point(entry => entry.last_number() < number)]
+}
 
 // The state is unknown before the first transition, and after a contradiction or a shared number.
 pub fn Account.state(self) -> State? {
@@ -143,6 +184,7 @@ fn Account.contradiction(self, transition: Transition) -> Contradiction? {
 
 pub fn Account.enter(edit self, transition: Transition) {
   require transition.number == @next_number()
+  claim @last_number == transition.number
   claim @entries.size == (old @entries).size + 1 and @entries[..@entries.size - 1] == old @entries
   claim @entries[@entries.size - 1].transition() == transition
   claim @timeline.window_length == old @timeline.window_length
@@ -165,6 +207,7 @@ pub fn Account.enter(edit self, transition: Transition) {
   }
 
   if @contradiction(transition) is some(contradiction) {
+    @last_number = transition.number
     @entries.push(:refused(transition, contradiction))
     return
   }
@@ -175,6 +218,7 @@ pub fn Account.enter(edit self, transition: Transition) {
     @timeline.skip_to(transition.time)
   }
 
+  @last_number = transition.number
   @entries.push(:placed(transition))
   prove every window in @timeline.closed { shows_its_time(window, @entries) } by {
     nothing_later(window.start, window.end, old @timeline.open.end, old @entries)
@@ -189,21 +233,23 @@ pub fn Account.enter(edit self, transition: Transition) {
 }
 
 // Passes over the next number, which is shared. The time on both sides of it goes uncounted.
-pub fn Account.skip(edit self) {
-  claim @entries == old @entries + [Entry.skipped]
+pub fn Account.skip(edit self, number: Number) {
+  require number == @next_number()
+  claim @entries == old @entries + [Entry.skipped(number)]
   claim identical(@timeline, old @timeline)
 
-  @entries.push(:skipped)
+  @last_number = number
+  @entries.push(:skipped(number))
 }
 
 // Only proofs call this, since a claim can't call a method that edits its receiver.
-fn Account.after(self, step: Transition?) -> Account? {
+fn Account.after(self, step: Entry) -> Account? {
   var next = copy self
-  if step is some(transition) {
-    if transition.number != @next_number() { return none }
-    next.enter(transition)
-  } else {
-    next.skip()
+  match step {
+    :placed(transition) | :refused(transition, _) if transition.number == @next_number() =>
+      next.enter(transition)
+    :skipped(number) if number == @next_number() => next.skip(number)
+    else => return none
   }
 
   next
@@ -212,11 +258,11 @@ fn Account.after(self, step: Transition?) -> Account? {
 // The account that's made by entering these entries' transitions in order, and skipping as they do.
 pub spec fn replayed(window_length: WindowLength, entries: [Entry]) -> Account? {
   last = entries.last() else return Account.new(window_length)
-  (try replayed(window_length, entries[..entries.size - 1])).after(last.transition())
+  (try replayed(window_length, entries[..entries.size - 1])).after(last)
 }
 
 pub proof fn same_transitions_replay_alike(window_length: WindowLength, a: [Entry], b: [Entry]) {
-  require a.size == b.size and every i, entry in a { entry.transition() == b[i].transition() }
+  require a.size == b.size and every i, entry in a { entry.is_like(b[i]) }
   claim replayed(window_length, a) == replayed(window_length, b)
 }
 

@@ -19,9 +19,9 @@ pub type Ledger {
 }
   // A transition is only held while one before it is missing, and a shared number isn't missing.
   claim every number, transition in @held {
-    transition.number == number and number > @account.entries.size + 1
+    transition.number == number and number > @account.last_number + 1
   }
-  claim not @shared_numbers.has(@account.entries.size + 1)
+  claim if @account.next_number() is some(next) { not @shared_numbers.has(next) }
 
   // A transition with a shared number is never entered or held, and no other is set aside.
   claim skips_just(@account, @shared_numbers)
@@ -32,21 +32,21 @@ pub type Ledger {
   claim account.replayed(@account.timeline.window_length, @account.entries) == @account
 
 spec fn skips_just(account: Account, numbers: Set<Int>) -> Bool {
-  every i, entry in account.entries { (entry is :skipped) == numbers.has(i + 1) }
+  every entry in account.entries { (entry is :skipped(_)) == numbers.has(entry.last_number()) }
 }
 
 pub fn Ledger.new(window_length: WindowLength, take shared_numbers: Set<Int>) -> Ledger {
-  claim every entry in result.account.entries { entry is :skipped }
+  claim every entry in result.account.entries { entry.transition() is none }
   claim result.held.is_empty() and result.conflicts.is_empty()
   claim result.placed_count() == 0 and result.unplaced_count() == 0
   claim result.account.timeline.window_length == window_length
   claim identical(result.shared_numbers, old shared_numbers)
 
   var account = Account.new(window_length)
-  while shared_numbers.has(account.next_number()) {
-    decreases shared_numbers.keys().count(number => number > account.entries.size)
+  while account.next_number() is some(next) and shared_numbers.has(next) {
+    decreases Int.max_value() - account.last_number
 
-    account.skip()
+    account.skip(next)
   }
 
   Ledger { account, shared_numbers }
@@ -54,8 +54,8 @@ pub fn Ledger.new(window_length: WindowLength, take shared_numbers: Set<Int>) ->
 
 // True if the transition is in the account or is held.
 pub spec fn Ledger.stands(self, transition: Transition) -> Bool {
-  (@account.entries.get(transition.number - 1) is some(entry) and entry.transition() == transition)
-    or @held.get(transition.number) == transition
+  @held.get(transition.number) == transition
+    or any entry in @account.entries { entry.transition() == transition }
 }
 
 pub spec fn Ledger.has(self, transition: Transition) -> Bool {
@@ -63,7 +63,7 @@ pub spec fn Ledger.has(self, transition: Transition) -> Bool {
 }
 
 pub spec fn Ledger.is_placed(self, transition: Transition) -> Bool {
-  @account.entries.get(transition.number - 1) is some(:placed(placed)) and placed == transition
+  @account.entries.has(:placed(transition))
 }
 
 pub spec fn Ledger.is_unplaced(self, transition: Transition) -> Bool {
@@ -96,8 +96,8 @@ fn Ledger.numbered(self, number: Number) -> Transition? {
     (result == first) == (first.number == number and @stands(first))
   }
 
-  if number < @account.next_number() {
-    @account.entries[number - 1].transition()
+  if number <= @account.last_number {
+    @account.entry_for(number).transition()
   } else {
     @held.get(number)
   }
@@ -107,7 +107,7 @@ fn Ledger.numbered(self, number: Number) -> Transition? {
 pub spec fn Ledger.receipt_for(self, arrival: Transition) -> Receipt {
   if @has(arrival) { return :repeated }
   if @shared_numbers.has(arrival.number) { return :conflict }
-  if arrival.number == @account.entries.size + 1 { :entered } else { :held }
+  if arrival.number == @account.last_number + 1 { :entered } else { :held }
 }
 
 // Panics if two different transitions arrive with a number that it wasn't told is shared.
@@ -128,7 +128,7 @@ pub fn Ledger.record(edit self, arrival: Transition) -> Receipt {
       + (if result == :repeated { 0 } else { 1 })
 
   // Nothing is counted until the next transition in order arrives.
-  claim if arrival.number != (old @account).entries.size + 1 { identical(@account, old @account) }
+  claim if arrival.number != old @account.last_number + 1 { identical(@account, old @account) }
 
   // What was entered stays as it was, and what was entered or held is never set aside.
   claim (old @account.entries).is_prefix_of(@account.entries)
@@ -149,16 +149,16 @@ pub fn Ledger.record(edit self, arrival: Transition) -> Receipt {
     return :repeated
   }
 
-  if arrival.number > @account.next_number() {
+  if arrival.number != @account.next_number() {
     @held[arrival.number] = arrival
     return :held
   }
 
   @account.enter(arrival)
-  loop {
+  while @account.next_number() is some(next) {
     invariant every number, transition in @held {
       transition.number == number
-        and number > @account.entries.size
+        and number > @account.last_number
         and not @shared_numbers.has(number)
     }
 
@@ -172,10 +172,10 @@ pub fn Ledger.record(edit self, arrival: Transition) -> Receipt {
       if (old self).stands(first) { @stands(first) }
     }
 
-    if @shared_numbers.has(@account.next_number()) {
-      @account.skip()
+    if @shared_numbers.has(next) {
+      @account.skip(next)
     } else {
-      @account.enter(@held.swap_remove(@account.next_number()) else break)
+      @account.enter(@held.swap_remove(next) else break)
     }
   }
 
@@ -206,12 +206,10 @@ proof fn is_contained(a: Ledger, b: Ledger) {
   require a.shared_numbers == b.shared_numbers
   claim every rival in a.conflicts { b.conflicts.has(rival) }
   claim a.account.entries.size <= b.account.entries.size
-  claim every i, entry in a.account.entries {
-    b.account.entries[i].transition() == entry.transition()
-  }
+  claim every i, entry in a.account.entries { b.account.entries[i].is_like(entry) }
 
   claim every number, transition in a.held {
-    number <= b.account.entries.size or b.held.get(number) == transition
+    number <= b.account.last_number or b.held.get(number) == transition
   }
 
   // Otherwise `b` would have the transition that's next in order, and not have entered it.

@@ -251,11 +251,12 @@ fn unplaced(ledger: Ledger) -> List<(Transition, Text)> {
     invariant every transition: Transition {
       found.count(item => item.0 == transition)
         == if ledger.is_unplaced(transition)
-            and (ledger.conflicts.has(transition) or transition.number <= at) {
-              1
-            } else {
-              0
-            }
+            and (ledger.conflicts.has(transition)
+              or transition.number <= account.last_number_in(ledger.account.entries[..at])) {
+                1
+              } else {
+                0
+              }
     }
 
     if entry is :refused(transition, why) { found.push((transition, explain(why))) }
@@ -267,7 +268,7 @@ fn unplaced(ledger: Ledger) -> List<(Transition, Text)> {
         == if ledger.is_unplaced(transition) and not _rest.has(transition.number) { 1 } else { 0 }
     }
 
-    found.push((held, "held: number {ledger.account.next_number()} hasn't arrived"))
+    found.push((held, "held: number {ledger.account.last_number + 1} hasn't arrived"))
   }
 
   found.sort_by_int(((transition, _)) => transition.number)
