@@ -1,10 +1,13 @@
 // What can only be told from all the traces together, and has to be known before the replay.
+import ./gaps { Gaps }
 import ./traces { Traces }
 import ./transition { Transition, VcpuId }
 
 pub type Census {
-  pub readonly size: Int = 0,  // The number of different transitions, of all the vCPUs.
+  pub readonly size: Int = 0,     // The number of different transitions, of all the vCPUs.
+  pub readonly writes_off: Bool,  // Without this, no gaps are looked for.
   shared_by_vcpu: Map<VcpuId, Set<Int>> = Map(),
+  gaps_by_vcpu: Map<VcpuId, Gaps> = Map(),
 }
 
 // True if two different transitions have this number.
@@ -20,10 +23,18 @@ spec fn is_shared_in(traces: Traces, vcpu: VcpuId, number: Int) -> Bool {
   traces.by_vcpu.get(vcpu) is some(transitions) and is_shared(number, transitions)
 }
 
+pub spec fn is_lost_in(traces: Traces, vcpu: VcpuId, number: Int) -> Bool {
+  traces.by_vcpu.get(vcpu) is some(transitions) and gaps.is_lost(number, transitions)
+}
+
 spec fn count_different(transitions: [Transition]) -> Int { SpecSet.of(transitions).size() }
 
 pub spec fn Census.shares(self, vcpu: VcpuId, number: Int) -> Bool {
   @shared_by_vcpu.get(vcpu) is some(numbers) and numbers.has(number)
+}
+
+pub spec fn Census.loses(self, vcpu: VcpuId, number: Int) -> Bool {
+  @gaps_by_vcpu.get(vcpu) is some(found) and found.covers(number)
 }
 
 pub spec fn Census.is_of(self, traces: Traces) -> Bool {
@@ -31,12 +42,17 @@ pub spec fn Census.is_of(self, traces: Traces) -> Bool {
     and every vcpu: VcpuId {
       every number: Int { @shares(vcpu, number) == is_shared_in(traces, vcpu, number) }
     }
+    and every vcpu: VcpuId {
+      every number: Int {
+        @loses(vcpu, number) == (@writes_off and is_lost_in(traces, vcpu, number))
+      }
+    }
 }
 
-pub fn Census.of(traces: Traces) -> Census {
-  claim result.is_of(traces)
+pub fn Census.of(traces: Traces, writes_off: Bool = false) -> Census {
+  claim result.is_of(traces) and result.writes_off == writes_off
 
-  var census = Census {}
+  var census = Census { writes_off }
   for vcpu, transitions in traces.by_vcpu {
     invariant every owner: VcpuId {
       every number: Int {
@@ -45,10 +61,18 @@ pub fn Census.of(traces: Traces) -> Census {
       }
     }
 
+    invariant every owner: VcpuId {
+      every number: Int {
+        census.loses(owner, number)
+          == (writes_off and not _rest.has(owner) and is_lost_in(traces, owner, number))
+      }
+    }
+
     sorted = different(transitions)
     census.size += sorted.size
     numbers = find_shared(sorted)
     if not numbers.is_empty() { census.shared_by_vcpu[vcpu] = numbers }
+    if writes_off { census.gaps_by_vcpu[vcpu] = Gaps.among(sorted) }
   }
 
   census
@@ -58,6 +82,13 @@ pub fn Census.shared_numbers(self, vcpu: VcpuId) -> Set<Int> {
   claim every number: Int { result.has(number) == @shares(vcpu, number) }
 
   @shared_by_vcpu.get(vcpu) else Set()
+}
+
+// Returns the gaps that are to be written off.
+pub fn Census.gaps(self, vcpu: VcpuId) -> Gaps {
+  claim every number: Int { result.covers(number) == @loses(vcpu, number) }
+
+  @gaps_by_vcpu.get(vcpu) else Gaps.new()
 }
 
 // Returns each transition once, in order of number.
