@@ -1,19 +1,21 @@
 // Takes one vCPU's transitions in the order of their numbers, and counts the time between them.
+import ./gaps { Gap }
 import ./timeline { Timeline, Window, WindowLength }
 import ./transition { Micros, Number, State, Transition }
 
 pub type Contradiction = no_change | goes_back(known_until: Micros) | wrong_state(known: State)
 
-// What became of one number.
+// What became of one number, or of a whole gap.
 pub type Entry =
   | placed(Transition)
   | refused(Transition, Contradiction)
   | skipped(Number)  // Different transitions share the number, so none of them is entered.
+  | written_off(Gap)
 
 pub fn Entry.transition(self) -> Transition? {
   match self {
     :placed(transition) | :refused(transition, _) => transition
-    :skipped(_) => none
+    :skipped(_) | :written_off(_) => none
   }
 }
 
@@ -21,10 +23,13 @@ pub fn Entry.last_number(self) -> Number {
   match self {
     :placed(transition) | :refused(transition, _) => transition.number
     :skipped(number) => number
+    :written_off(gap) => gap.last
   }
 }
 
-pub spec fn Entry.first_number(self) -> Int { @last_number() }
+pub spec fn Entry.first_number(self) -> Int {
+  if self is :written_off(gap) { gap.first } else { @last_number() }
+}
 
 pub spec fn Entry.covers(self, number: Int) -> Bool { @first_number() <= number <= @last_number() }
 
@@ -118,7 +123,8 @@ spec fn begins_at(time: Int, entries: [Entry]) -> Bool {
   }
 }
 
-// It breaks off at a placed transition that's followed by a contradiction or a shared number.
+// It breaks off at a placed transition that's followed by a contradiction, a shared number or a
+// gap.
 spec fn breaks_off_at(time: Int, entries: [Entry]) -> Bool {
   any i in 1..entries.size {
     entries[i] is not :placed(_)
@@ -167,7 +173,7 @@ pub fn Account.entry_for(self, number: Number) -> Entry {
   @entries[@entries.partition_point(entry => entry.last_number() < number)]
 }
 
-// The state is unknown before the first transition, and after a contradiction or a shared number.
+// The state is unknown before the first transition, and after any entry that isn't placed.
 pub fn Account.state(self) -> State? {
   claim result == if @entries.last() is some(:placed(last)) { some(last.to) } else { none }
 
@@ -242,6 +248,16 @@ pub fn Account.skip(edit self, number: Number) {
   @entries.push(:skipped(number))
 }
 
+// Passes over the next numbers, which are lost. The time across them goes uncounted.
+pub fn Account.write_off(edit self, gap: Gap) {
+  require gap.first == @next_number()
+  claim @entries == old @entries + [Entry.written_off(gap)]
+  claim identical(@timeline, old @timeline)
+
+  @last_number = gap.last
+  @entries.push(:written_off(gap))
+}
+
 // Only proofs call this, since a claim can't call a method that edits its receiver.
 fn Account.after(self, step: Entry) -> Account? {
   var next = copy self
@@ -249,6 +265,7 @@ fn Account.after(self, step: Entry) -> Account? {
     :placed(transition) | :refused(transition, _) if transition.number == @next_number() =>
       next.enter(transition)
     :skipped(number) if number == @next_number() => next.skip(number)
+    :written_off(gap) if gap.first == @next_number() => next.write_off(gap)
     else => return none
   }
 

@@ -17,6 +17,7 @@ pub type Books {
       one.shared_numbers.has(number) == @census.shares(vcpu, number)
     }
   }
+  claim every vcpu, one in @ledgers { one.lost == @census.gaps(vcpu) }
   claim every method {
     @window_length == old @window_length and identical(@census, old @census)
   }
@@ -35,7 +36,8 @@ pub fn Books.new(window_length: WindowLength, take census: Census) -> Books {
 
 // The vCPU's ledger, which is empty if none of its transitions has arrived.
 pub spec fn Books.ledger_of(self, vcpu: VcpuId) -> Ledger {
-  @ledgers.get(vcpu) else Ledger.new(@window_length, @census.shared_numbers(vcpu))
+  @ledgers.get(vcpu)
+    else Ledger.new(@window_length, @census.shared_numbers(vcpu), @census.gaps(vcpu))
 }
 
 pub spec fn Books.has(self, vcpu: VcpuId, transition: Transition) -> Bool {
@@ -84,8 +86,10 @@ pub fn Books.record(edit self, vcpu: VcpuId, transition: Transition) -> Receipt 
   claim @repeats == old @repeats + (if result == :repeated { 1 } else { 0 })
   claim @arrived_count() == (old self).arrived_count() + (if result == :repeated { 0 } else { 1 })
 
-  edit own =
-    @ledgers.get_or_insert_by(vcpu, () => Ledger.new(@window_length, @census.shared_numbers(vcpu)))
+  edit own = @ledgers.get_or_insert_by(
+    vcpu,
+    () => Ledger.new(@window_length, @census.shared_numbers(vcpu), @census.gaps(vcpu)),
+  )
   receipt = own.record(transition)
   if receipt == :repeated { @repeats += 1 }
   receipt
@@ -100,6 +104,8 @@ pub proof fn order_makes_no_difference(a: Books, b: Books) {
       a.census.shares(vcpu, number) == b.census.shares(vcpu, number)
     }
   }
+
+  require every vcpu: VcpuId { a.census.gaps(vcpu) == b.census.gaps(vcpu) }
 
   require every vcpu: VcpuId {
     every transition: Transition { a.has(vcpu, transition) == b.has(vcpu, transition) }

@@ -1,6 +1,8 @@
 // Takes one vCPU's transitions in any order and any number of times, and enters each in the
-// account once, in its turn, unless its number is shared.
-import ./account { Account }
+// account once, in its turn, unless its number is shared. Any gaps that it's given are written off
+// in their turn.
+import ./account { Account, Entry }
+import ./gaps { Gaps }
 import ./timeline { WindowLength }
 import ./transition { Number, Transition }
 
@@ -14,42 +16,66 @@ pub type Receipt =
 pub type Ledger {
   pub readonly account: Account,
   pub readonly shared_numbers: Set<Int>,
+  pub readonly lost: Gaps,
   pub readonly held: Map<Int, Transition> = Map(),
   pub readonly conflicts: Set<Transition> = Set(),
 }
-  // A transition is only held while one before it is missing, and a shared number isn't missing.
+  // A transition is only held while one before it is missing, and nothing waits for a number
+  // that's shared or lost.
   claim every number, transition in @held {
     transition.number == number and number > @account.last_number + 1
   }
-  claim if @account.next_number() is some(next) { not @shared_numbers.has(next) }
+  claim if @account.next_number() is some(next) { is_awaited(next, @shared_numbers, @lost) }
 
-  // A transition with a shared number is never entered or held, and no other is set aside.
-  claim skips_just(@account, @shared_numbers)
-  claim every number, _ in @held { not @shared_numbers.has(number) }
-  claim every rival in @conflicts { @shared_numbers.has(rival.number) }
+  // A transition with a shared number is never entered or held, and no other is set aside. Only
+  // whole gaps are written off.
+  claim every entry in @account.entries { is_right_kind(entry, @shared_numbers, @lost) }
+  claim every number, _ in @held { is_awaited(number, @shared_numbers, @lost) }
+  claim every rival in @conflicts {
+    @shared_numbers.has(rival.number) and not @lost.covers(rival.number)
+  }
 
   // The account depends only on the transitions in it, and not on when they arrived.
   claim account.replayed(@account.timeline.window_length, @account.entries) == @account
 
-spec fn skips_just(account: Account, numbers: Set<Int>) -> Bool {
-  every entry in account.entries { (entry is :skipped(_)) == numbers.has(entry.last_number()) }
+spec fn is_awaited(number: Int, shared_numbers: Set<Int>, lost: Gaps) -> Bool {
+  not shared_numbers.has(number) and not lost.covers(number)
 }
 
-pub fn Ledger.new(window_length: WindowLength, take shared_numbers: Set<Int>) -> Ledger {
+spec fn is_right_kind(entry: Entry, shared_numbers: Set<Int>, lost: Gaps) -> Bool {
+  match entry {
+    :placed(transition) | :refused(transition, _) =>
+      is_awaited(transition.number, shared_numbers, lost)
+    :skipped(number) => shared_numbers.has(number) and not lost.covers(number)
+    :written_off(gap) => lost.runs.has(gap)
+  }
+}
+
+pub fn Ledger.new(
+  window_length: WindowLength,
+  take shared_numbers: Set<Int>,
+  take lost: Gaps = Gaps.new(),
+) -> Ledger {
   claim every entry in result.account.entries { entry.transition() is none }
   claim result.held.is_empty() and result.conflicts.is_empty()
   claim result.placed_count() == 0 and result.unplaced_count() == 0
   claim result.account.timeline.window_length == window_length
-  claim identical(result.shared_numbers, old shared_numbers)
+  claim identical(result.shared_numbers, old shared_numbers) and result.lost == old lost
 
   var account = Account.new(window_length)
-  while account.next_number() is some(next) and shared_numbers.has(next) {
+  while account.next_number() is some(next) {
     decreases Int.max_value() - account.last_number
 
-    account.skip(next)
+    if lost.around(next) is some(gap) {
+      account.write_off(gap)
+    } else if shared_numbers.has(next) {
+      account.skip(next)
+    } else {
+      break
+    }
   }
 
-  Ledger { account, shared_numbers }
+  Ledger { account, shared_numbers, lost }
 }
 
 // True if the transition is in the account or is held.
@@ -110,7 +136,8 @@ pub spec fn Ledger.receipt_for(self, arrival: Transition) -> Receipt {
   if arrival.number == @account.last_number + 1 { :entered } else { :held }
 }
 
-// Panics if two different transitions arrive with a number that it wasn't told is shared.
+// Panics if two different transitions arrive with a number that it wasn't told is shared, or if one
+// arrives with a number that it was told is lost.
 pub fn Ledger.record(edit self, arrival: Transition) -> Receipt {
   claim result == (old self).receipt_for(arrival)
 
@@ -138,7 +165,9 @@ pub fn Ledger.record(edit self, arrival: Transition) -> Receipt {
   }
 
   claim @account.timeline.window_length == old @account.timeline.window_length
-  claim identical(@shared_numbers, old @shared_numbers)
+  claim identical(@shared_numbers, old @shared_numbers) and @lost == old @lost
+
+  if @lost.around(arrival.number) is not none { panic("no transition has a lost number") }
 
   if @shared_numbers.has(arrival.number) {
     return if @conflicts.add(arrival) { :conflict } else { :repeated }
@@ -159,7 +188,7 @@ pub fn Ledger.record(edit self, arrival: Transition) -> Receipt {
     invariant every number, transition in @held {
       transition.number == number
         and number > @account.last_number
-        and not @shared_numbers.has(number)
+        and is_awaited(number, @shared_numbers, @lost)
     }
 
     invariant every other: Transition { @has(other) == (other == arrival or (old self).has(other)) }
@@ -172,7 +201,9 @@ pub fn Ledger.record(edit self, arrival: Transition) -> Receipt {
       if (old self).stands(first) { @stands(first) }
     }
 
-    if @shared_numbers.has(next) {
+    if @lost.around(next) is some(gap) {
+      @account.write_off(gap)
+    } else if @shared_numbers.has(next) {
       @account.skip(next)
     } else {
       @account.enter(@held.swap_remove(next) else break)
@@ -186,7 +217,7 @@ pub fn Ledger.record(edit self, arrival: Transition) -> Receipt {
 // each arrived.
 pub proof fn order_makes_no_difference(a: Ledger, b: Ledger) {
   require a.account.timeline.window_length == b.account.timeline.window_length
-  require a.shared_numbers == b.shared_numbers
+  require a.shared_numbers == b.shared_numbers and a.lost == b.lost
   require every transition: Transition { a.has(transition) == b.has(transition) }
   claim a == b
 
@@ -203,7 +234,7 @@ proof fn is_contained(a: Ledger, b: Ledger) {
     if a.has(transition) { b.has(transition) }
   }
 
-  require a.shared_numbers == b.shared_numbers
+  require a.shared_numbers == b.shared_numbers and a.lost == b.lost
   claim every rival in a.conflicts { b.conflicts.has(rival) }
   claim a.account.entries.size <= b.account.entries.size
   claim every i, entry in a.account.entries { b.account.entries[i].is_like(entry) }

@@ -1,4 +1,5 @@
 import ./account { Entry }
+import ./gaps { Gap }
 import ./timeline { Totals }
 import ./transition { State }
 
@@ -90,4 +91,42 @@ test "a time that goes back is refused in its turn, in every order of arrival" {
     Entry.placed(runs_again),
   ]
   expect ledger.account.timeline.totals == Totals { steal: 3 }
+}
+
+// A ledger that's told of the gaps among these transitions, which are in order of number.
+fn writing_off(trace: [Transition]) -> Ledger { Ledger.new(100, Set(), Gaps.among(trace)) }
+
+test "a gap is written off as soon as the number before it has had its turn" {
+  var ledger = writing_off([wakes, runs_again])
+  expect ledger.account.entries.is_empty()
+
+  expect ledger.record(wakes) == :entered
+  expect ledger.account.entries
+    == [Entry.placed(wakes), Entry.written_off(Gap { first: 2, last: 3 })]
+  expect ledger.account.state() is none
+
+  // The states on both sides agree, but the time across the gap isn't steal.
+  expect ledger.record(runs_again) == :entered
+  expect ledger.account.timeline.totals == Totals {} and ledger.account.state() == :running
+}
+
+test "a transition that's in the traces is waited for, on either side of a gap" {
+  var ledger = writing_off([wakes, is_preempted, runs_again])
+  expect [runs_again, is_preempted].map(arrival => ledger.record(arrival))
+    == [Receipt.held, Receipt.held]
+  expect ledger.account.entries.is_empty()
+
+  expect ledger.record(wakes) == :entered
+  expect ledger.account.timeline.totals == Totals { steal: 5 } and ledger.held.is_empty()
+  expect ledger.record(each(wakes, is_preempted, runs_again)) == :repeated
+}
+
+test "the highest number can have its turn, whether or not it's shared" {
+  highest = Transition { ..runs, number: Int.max_value() }
+  is_shared = each(false, true)
+  var ledger =
+    Ledger.new(100, if is_shared { Set.of([highest.number]) } else { Set() }, Gaps.among([highest]))
+  expect ledger.record(highest) == if is_shared { :conflict } else { :entered }
+  expect ledger.record(highest) == :repeated
+  expect ledger.account.entries.size == 2 and ledger.account.next_number() is none
 }
