@@ -19,6 +19,10 @@ pub fn Entry.transition(self) -> Transition? {
   }
 }
 
+pub spec fn Entry.gap(self) -> Gap? {
+  if self is :written_off(gap) { gap } else { none }
+}
+
 pub fn Entry.last_number(self) -> Number {
   match self {
     :placed(transition) | :refused(transition, _) => transition.number
@@ -341,4 +345,27 @@ pub fn Account.steal_intervals(self) -> List<Interval> {
   }
 
   intervals
+}
+
+// A gap, with the times of the last transition placed before it and the first placed after it.
+pub data WriteOff { gap: Gap, start: Micros?, end: Micros? }
+
+// Returns the gaps that have been written off, in order of number.
+pub fn Account.write_offs(self) -> List<WriteOff> {
+  claim result.map(one => one.gap) == @entries.filter_map(entry => entry.gap())
+
+  var found = List<WriteOff>(), ended = 0, start: Micros? = none
+  for entry in @entries {
+    match entry {
+      :written_off(gap) => found.push(WriteOff { gap, start, end: none })
+      :placed(transition) => {
+        for i in ended..found.size { found[i].end = transition.time }
+        ended = found.size
+        start = transition.time
+      }
+      :refused(_, _) | :skipped(_) => {}
+    }
+  }
+
+  found
 }

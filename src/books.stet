@@ -176,6 +176,17 @@ pub fn Books.unplaced_count(self) -> Int {
   count
 }
 
+pub fn Books.gap_count(self) -> Int {
+  claim result == @ledgers.values().sum(one => one.gap_count())
+
+  var count = 0
+  for _, one in @ledgers {
+    count += one.account.entries.count(entry => entry is :written_off(_))
+  }
+
+  count
+}
+
 // Counts the different transitions that were read, and haven't arrived at all.
 pub fn Books.to_arrive_count(self) -> Int {
   claim result == @census.size - @arrived_count()

@@ -104,6 +104,10 @@ pub spec fn Ledger.unplaced_count(self) -> Int {
   @account.entries.count(entry => entry is :refused(_, _)) + @held.size + @conflicts.size
 }
 
+pub spec fn Ledger.gap_count(self) -> Int {
+  @account.entries.count(entry => entry is :written_off(_))
+}
+
 pub proof fn none_unplaced(one: Ledger) {
   claim (one.unplaced_count() == 0)
     == every transition: Transition { not one.is_unplaced(transition) }

@@ -23,6 +23,7 @@ data Options {
   longest: Size = 10,          // how many of the longest steal intervals to list
   window: Window = 1s,         // the length of a window
   show_windows: Bool,          // also list each vCPU's windows
+  write_off: Bool,             // count what follows lost lines, and list the gaps
 }
 
 Options is cli.Cli { traces as "TRACE" }
@@ -35,14 +36,15 @@ const ask_signals: List<SignalKind> = [:usr1, :quit]
 
 type Failure = bad_trace(Text) | output_lost(Text)
 
-// Every report, so far or final, has windows of the length that the command line gave.
+// Every report, so far or final, has windows of the length that the command line gave, and writes
+// gaps off only if it said to.
 claim before report.render(books, _) {
   any cli.read<Options>(_, _, _, _, _) returned options {
-    books.window_length == options.window.micros()
+    books.window_length == options.window.micros() and books.census.writes_off == options.write_off
   }
 }
 
-// It also knows the shared numbers, and the count, of the very traces that are replayed.
+// It also knows the shared numbers, the gaps and the count of the very traces that are replayed.
 claim before report.render(books, _) {
   any runner.plan(traces, _) returned _ { books.census.is_of(traces) }
 }
@@ -123,7 +125,7 @@ fn run(options: Options, asks: SignalQueue) -> u8 {
 
   pace = Pace { speed: options.speed, hiccups: options.hiccups, seed: options.seed }
   traces = read_traces(options.traces)
-  var books = Books.new(options.window.micros(), Census.of(traces))
+  var books = Books.new(options.window.micros(), Census.of(traces, options.write_off))
   runners = runner.plan(traces, pace)
   layout = Layout { longest: options.longest, has_windows: options.show_windows }
   (_, stopped_by) =

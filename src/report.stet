@@ -1,10 +1,10 @@
 // Lays out the books as tables for the operator.
 import unicode
-import ./account { Contradiction, Interval }
+import ./account { Contradiction, Interval, WriteOff }
 import ./books { Books }
 import ./ledger { Ledger }
 import ./timeline { Totals, Window }
-import ./transition { Transition, VcpuId }
+import ./transition { Micros, Transition, VcpuId }
 
 pub data Layout { longest: Size, has_windows: Bool = false, is_final: Bool = false }
 
@@ -19,10 +19,15 @@ pub fn render(books: Books, layout: Layout) -> Text {
     identical(listed, books) and count == layout.longest and result.contains(table)
   }
 
+  claim not books.census.writes_off or any gap_section(listed, _) returned table {
+    identical(listed, books) and result.contains(table)
+  }
+
   vcpus = books.ledgers.keys().sorted()
   var sections: List<Text> = [vcpu_section(books, vcpus), guest_section(books, vcpus)]
   if layout.has_windows { sections.push(window_section(books, vcpus)) }
   if layout.longest > 0 { sections.push(longest_section(books, vcpus, layout.longest)) }
+  if books.census.writes_off { sections.push(gap_section(books, vcpus)) }
   sections.push(unplaced_section(books, vcpus))
   sections.push(tally(books, layout.is_final))
   sections.join("\n")
@@ -149,6 +154,28 @@ fn longest(take waits: List<Wait>, count: Size) -> List<Wait> {
   waits.sort_by_int(wait => wait.interval.start - wait.interval.end)
   waits.truncate(count)
   waits
+}
+
+fn gap_section(books: Books, vcpus: [VcpuId]) -> Text {
+  var rows = List<List<Text>>()
+  for vcpu in vcpus {
+    for one in books.ledgers[vcpu].account.write_offs() { rows.push(gap_row(vcpu, one)) }
+  }
+
+  number_columns: List<Column> = [:right("FIRST"), :right("LAST")]
+  section(
+    "Gaps written off",
+    vcpu_columns + number_columns + span_columns + [:right("SECONDS")],
+    rows,
+  )
+}
+
+fn gap_row(vcpu: VcpuId, write_off: WriteOff) -> List<Text> {
+  WriteOff { gap, start, end } = write_off
+  length: Micros? = if start is some(from) and end is some(to) { to - from } else { none }
+  vcpu_cells(vcpu)
+    + ["{gap.first}", "{gap.last}"]
+    + [start, end, length].map(time => if time is some(known) { seconds(known) } else { "-" })
 }
 
 fn unplaced_section(books: Books, vcpus: [VcpuId]) -> Text {
@@ -287,12 +314,23 @@ fn tally(books: Books, is_final: Bool) -> Text {
   claim result.starts_with(
     "{books.placed_count()} placed, {books.unplaced_count()} not placed, {books.repeats} repeat"
   )
-  claim result.ends_with(
-    if is_final { " ignored\n" } else { ", {books.to_arrive_count()} still to arrive\n" }
-  )
+  claim not books.census.writes_off or result.contains(" ignored, {books.gap_count()} gap")
+  claim if not is_final {
+    result.ends_with(", {books.to_arrive_count()} still to arrive\n")
+  }
+
+  claim if is_final {
+    result.ends_with(if books.census.writes_off { " written off\n" } else { " ignored\n" })
+  }
 
   repeats = if books.repeats == 1 { "1 repeat" } else { "{books.repeats} repeats" }
-  counts = "{books.placed_count()} placed, {books.unplaced_count()} not placed, {repeats} ignored"
+  var counts =
+    "{books.placed_count()} placed, {books.unplaced_count()} not placed, {repeats} ignored"
+  if books.census.writes_off {
+    gaps = books.gap_count()
+    counts.add(if gaps == 1 { ", 1 gap written off" } else { ", {gaps} gaps written off" })
+  }
+
   if is_final { "{counts}\n" } else { "{counts}, {books.to_arrive_count()} still to arrive\n" }
 }
 

@@ -1,16 +1,8 @@
 // Runs the real main on traces that give one number to several transitions.
 import unix { SignalKind }
-import server/scenarios { CommandResult, run_command, start_command }
+import server/scenarios { CommandResult, start_command }
+import ./helpers { run_on }
 import ./main
-
-fn run_on(files: [(Str, [u8])], arguments: Str) -> CommandResult {
-  var outcome = CommandResult {}
-  scenarios.run(main.main, autostart: false, files: files, () => {
-    outcome = run_command(arguments)
-  })
-
-  outcome
-}
 
 test "the time between two captures of one vCPU isn't steal" with scenarios {
   mon = """
