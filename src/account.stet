@@ -347,6 +347,13 @@ pub fn Account.steal_intervals(self) -> List<Interval> {
   intervals
 }
 
+// Returns the time between the first and the last placed transitions that isn't in the totals.
+pub fn Account.uncounted(self) -> Micros {
+  some(:placed(first)) = @entries.first_where(entry => entry is :placed(_)) else return 0
+  totals = @timeline.totals
+  @timeline.now() - first.time - totals.steal - totals.running - totals.halted
+}
+
 // A gap, with the times of the last transition placed before it and the first placed after it.
 pub data WriteOff { gap: Gap, start: Micros?, end: Micros? }
 

@@ -42,10 +42,14 @@ fn vcpu_section(books: Books, vcpus: [VcpuId]) -> Text {
       "unknown"
     }
 
-    vcpu_cells(vcpu) + time_cells([account.timeline.totals]) + [last_state]
+    vcpu_cells(vcpu) + total_cells(books, [vcpu]) + [last_state]
   })
 
-  section("Seconds per vCPU", vcpu_columns + time_columns + [:left("LAST STATE")], rows)
+  section(
+    "Seconds per vCPU",
+    vcpu_columns + time_columns(books.census.writes_off) + [:left("LAST STATE")],
+    rows,
+  )
 }
 
 // `vcpus` is sorted, so those of one guest are together.
@@ -53,11 +57,11 @@ fn guest_section(books: Books, vcpus: [VcpuId]) -> Text {
   var rows = List<List<Text>>()
   for members in vcpus.chunks_by(vcpu => (vcpu.host, vcpu.guest)) {
     guest: List<Text> = [members[0].host, members[0].guest, "{members.size}"]
-    rows.push(guest + time_cells(members.map(vcpu => books.ledgers[vcpu].account.timeline.totals)))
+    rows.push(guest + total_cells(books, members))
   }
 
   guest_columns: List<Column> = [:left("HOST"), :left("GUEST"), :right("VCPUS")]
-  section("Seconds per guest", guest_columns + time_columns, rows)
+  section("Seconds per guest", guest_columns + time_columns(books.census.writes_off), rows)
 }
 
 fn window_section(books: Books, vcpus: [VcpuId]) -> Text {
@@ -72,7 +76,7 @@ fn window_section(books: Books, vcpus: [VcpuId]) -> Text {
 
   section(
     "Seconds per window",
-    vcpu_columns + span_columns + time_columns + [:left("WINDOW")],
+    vcpu_columns + span_columns + time_columns(has_uncounted: false) + [:left("WINDOW")],
     rows,
   )
 }
@@ -80,7 +84,7 @@ fn window_section(books: Books, vcpus: [VcpuId]) -> Text {
 fn window_row(vcpu: VcpuId, window: Window, status: Str) -> List<Text> {
   vcpu_cells(vcpu)
     + [seconds(window.start), seconds(window.end)]
-    + time_cells([window.totals])
+    + time_cells([window.totals], uncounted: none)
     + [status]
 }
 
@@ -339,12 +343,11 @@ type Column = left(Text) | right(Text)
 const vcpu_columns: List<Column> = [:left("HOST"), :left("GUEST"), :right("VCPU")]
 const span_columns: List<Column> = [:right("START"), :right("END")]
 
-const time_columns: List<Column> = [
-  :right("STEAL"),
-  :right("RUNNING"),
-  :right("HALTED"),
-  :right("STEAL%"),
-]
+fn time_columns(has_uncounted: Bool) -> List<Column> {
+  var columns: List<Column> = [:right("STEAL"), :right("RUNNING"), :right("HALTED")]
+  if has_uncounted { columns.push(:right("UNCOUNTED")) }
+  columns + [:right("STEAL%")]
+}
 
 fn section(title: Str, columns: [Column], take rows: List<List<Text>>) -> Text {
   // Every row goes into the table, below its headings.
@@ -367,12 +370,26 @@ fn section(title: Str, columns: [Column], take rows: List<List<Text>>) -> Text {
 
 fn vcpu_cells(vcpu: VcpuId) -> List<Text> { [vcpu.host, vcpu.guest, "{vcpu.index}"] }
 
+// Returns the times of these vCPUs, added together.
+fn total_cells(books: Books, vcpus: [VcpuId]) -> List<Text> {
+  uncounted: i128? = if books.census.writes_off {
+    vcpus.sum(vcpu => i128(books.ledgers[vcpu].account.uncounted()))
+  } else {
+    none
+  }
+
+  time_cells(vcpus.map(vcpu => books.ledgers[vcpu].account.timeline.totals), uncounted)
+}
+
 // Adds up the totals in an i128, since those of many vCPUs may not fit in an Int.
-fn time_cells(parts: [Totals]) -> List<Text> {
+fn time_cells(parts: [Totals], uncounted: i128?) -> List<Text> {
   steal = parts.sum(part => i128(part.steal))
   running = parts.sum(part => i128(part.running))
   halted = parts.sum(part => i128(part.halted))
-  [seconds(steal), seconds(running), seconds(halted), percent(steal, steal + running + halted)]
+  var cells: List<Text> = [seconds(steal), seconds(running), seconds(halted)]
+  if uncounted is some(time) { cells.push(seconds(time)) }
+  cells.push(percent(steal, steal + running + halted))
+  cells
 }
 
 fn seconds(micros: i128) -> Text { "{micros / 1_000_000}.{Int(micros % 1_000_000).zero_pad(6)}" }

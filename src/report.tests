@@ -1,9 +1,9 @@
 import ./census { Census }
 import ./helpers { traces_of }
 
-fn books_of(trace: Str) -> Books {
+fn books_of(trace: Str, writes_off: Bool = false) -> Books {
   traces = traces_of(trace)
-  var books = Books.new(1_000_000, Census.of(traces))
+  var books = Books.new(1_000_000, Census.of(traces, writes_off))
   for vcpu, transitions in traces.by_vcpu {
     for transition in transitions { _ = books.record(vcpu, transition) }
   }
@@ -61,6 +61,17 @@ test "a guest's total may be too large for an Int" {
 
   expect render(books_of(trace), Layout { longest: 0 })
     .contains("ash   web      100  10000000000000.000000  0.000000  0.000000   100.0\n")
+}
+
+test "so may its uncounted time" {
+  var trace = ""
+  for index in 0..100 {
+    trace.add("0 ash web {index} 1 halted runnable\n")
+    trace.add("100000000000 ash web {index} 3 runnable running\n")
+  }
+
+  expect render(books_of(trace, writes_off: true), Layout { longest: 0 })
+    .contains("ash   web      100  0.000000  0.000000  0.000000  10000000000000.000000       -\n")
 }
 
 test "each transition that isn't placed is listed once, with the reason" {
