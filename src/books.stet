@@ -146,6 +146,8 @@ pub spec fn Books.are_all_placed(self) -> Bool {
   }
 }
 
+pub fn Books.holds_any(self) -> Bool { @ledgers.any((_, one) => not one.held.is_empty()) }
+
 pub fn Books.placed_count(self) -> Int {
   claim result == @ledgers.values().sum(one => one.placed_count())
 

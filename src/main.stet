@@ -135,6 +135,10 @@ fn run(options: Options, asks: SignalQueue) -> u8 {
   heading = if is_final { "Final" } else { "Stopped early" }
   print_report("== {heading} ==\n{report.render(books, Layout { ..layout, is_final })}")
   if stopped_by is some(signal) { Signals.exit_with_signal(signal) }
+  if is_final and not options.write_off and books.holds_any() {
+    io.print_error("steal-ledger: some transitions are held for lost lines; try --write-off")
+  }
+
   if books.unplaced_count() == 0 { 0 } else { 1 }
 }
 

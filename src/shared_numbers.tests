@@ -212,6 +212,7 @@ test "a shared number is listed as such after a gap, by time and then by its sta
       2 placed, 4 not placed, 1 repeat ignored
 
       """,
+    stderr: "steal-ledger: some transitions are held for lost lines; try --write-off\n",
   }
 }
 

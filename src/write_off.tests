@@ -51,6 +51,48 @@ test "what follows a lost line is counted, and the time across it isn't" with sc
   }
 }
 
+test "without the option, what follows a lost line is held, and the option is suggested"
+    with scenarios {
+  outcome = run_on([("a.trace", lost_third)], "--speed 100000 --hiccups 0 a.trace")
+  expect outcome == CommandResult {
+    exit_code: 1,
+    stdout: """
+      == Final ==
+      Seconds per vCPU
+      HOST  GUEST  VCPU     STEAL   RUNNING    HALTED  STEAL%  LAST STATE
+      ash   db        0  0.250000  0.000000  0.000000   100.0  running since 10.250000
+
+      Seconds per guest
+      HOST  GUEST  VCPUS     STEAL   RUNNING    HALTED  STEAL%
+      ash   db         1  0.250000  0.000000  0.000000   100.0
+
+      Longest steal intervals
+      HOST  GUEST  VCPU      START        END     STEAL
+      ash   db        0  10.000000  10.250000  0.250000
+
+      Transitions that couldn't be placed
+      HOST  GUEST  VCPU  NUMBER       TIME  FROM      TO        WHY
+      ash   db        0       4  11.500000  runnable  running   held: number 3 hasn't arrived
+      ash   db        0       5  12.250000  running   runnable  held: number 3 hasn't arrived
+      ash   db        0       6  12.750000  runnable  running   held: number 3 hasn't arrived
+
+      2 placed, 3 not placed, 0 repeats ignored
+
+      """,
+    stderr: "steal-ledger: some transitions are held for lost lines; try --write-off\n",
+  }
+}
+
+test "the option isn't suggested by a report that's stopped early" with scenarios {
+  scenarios.run(main.main, autostart: false, files: [("trace", lost_third)], () => {
+    process = start_command("--hiccups 0 trace")
+    scenarios.wait(2s)
+    process.signal(:term)
+    expect process.wait_for_exit(1s) == 143
+    expect process.stdout().contains("held: number 3") and process.stderr() == ""
+  })
+}
+
 test "a number that another trace gives isn't lost" with scenarios {
   b = """
     11 ash db 0 3 running runnable
