@@ -73,7 +73,7 @@ type Step = report(Transition) | read_ledger
 type Answer = receipt(Receipt) | ledger(steal: Int, held: List<Int>, conflicts: Int)
 
 // The spec's rules for one vCPU whose states agree. It keeps only what has arrived.
-data Model { shared_number: Int, arrived: List<Transition> = [] }
+data Model { shared_number: Int, lost_number: Int?, arrived: List<Transition> = [] }
 
 fn Model.numbered(self, number: Int) -> Transition? {
   if number == @shared_number { return none }
@@ -81,7 +81,9 @@ fn Model.numbered(self, number: Int) -> Transition? {
 }
 
 fn Model.has_gap_before(self, number: Int) -> Bool {
-  any earlier in 1..number { earlier != @shared_number and @numbered(earlier) is none }
+  any earlier in 1..number {
+    earlier != @shared_number and earlier != @lost_number and @numbered(earlier) is none
+  }
 }
 
 fn Model.report(edit self, transition: Transition) -> Receipt {
@@ -114,18 +116,14 @@ fn fits(edit model: Model, call: Call<Step, Answer>) -> Bool {
 }
 
 // Returns five transitions and a rival for one of them, so callers often repeat or contest one.
-fn contested_trace(shared_number: Int) -> Traces {
-  lines = [
-    (1, 10),
-    (2, 22),
-    (3, 30),
-    (4, 44),
-    (5, 50),
-    (shared_number, shared_number * 10 + 7),
-  ].map(((number, time)) => {
-    change = if number % 2 == 1 { "running runnable" } else { "runnable running" }
-    "0.{time.zero_pad(6)} ash web 0 {number} {change}"
-  })
+// Another of the five may be lost.
+fn contested_trace(shared_number: Int, lost_number: Int?) -> Traces {
+  lines = [(1, 10), (2, 22), (3, 30), (4, 44), (5, 50), (shared_number, shared_number * 10 + 7)]
+    .filter(((number, _)) => number != lost_number)
+    .map(((number, time)) => {
+      change = if number % 2 == 1 { "running runnable" } else { "runnable running" }
+      "0.{time.zero_pad(6)} ash web 0 {number} {change}"
+    })
 
   traces_of(lines.join("\n"))
 }
@@ -134,8 +132,9 @@ test "some sequential order of the runners' reports explains their receipts and 
   vcpu = VcpuId { host: "ash", guest: "web", index: 0 }
   timing = Timing { gaps: [0ms, 1ms], cancel_one_in: 6, cancel_within: 1ms }
   shared_number = each(1..6)
-  traces = contested_trace(shared_number)
-  var books = Books.new(25, Census.of(traces))
+  lost_number = each<Int?>(none, shared_number % 4 + 1)
+  traces = contested_trace(shared_number, lost_number)
+  var books = Books.new(25, Census.of(traces, writes_off: lost_number is not none))
   var (_, calls) = with Accountant = mailbox.new() {
     simulate(
       () => tasks.race(
@@ -160,7 +159,7 @@ test "some sequential order of the runners' reports explains their receipts and 
   )
   calls.push([concurrency_check.call(Step.read_ledger, Timing { gaps: [1s] }, _ => final)])
   expect concurrency_check.find_violation(
-    Model { shared_number },
+    Model { shared_number, lost_number },
     concurrency_check.merge(calls),
     fits,
   ) == none

@@ -1,6 +1,7 @@
 // Compares the whole program with the spec's words, on generated traces.
 import random
 import server/scenarios { run_command, start_command }
+import ./helpers { run_on }
 import ./main
 import ./runner { Pace }
 import ./transition { State }
@@ -15,11 +16,17 @@ table Cpu   | guest: Str | index: Int {
 
 type Few = Int where 0 <= it <= 5
 
+fn option(writes_off: Bool) -> Str {
+  if writes_off { "--write-off " } else { "" }
+}
+
 // Returns the report on these lines of trace.
-fn replay(lines: [Text], seed: u8) -> Text {
+fn replay(lines: [Text], seed: u8, writes_off: Bool = false) -> Text {
   var output = ""
   scenarios.run(main.main, autostart: false, files: [("trace", lines.join("\n"))], () => {
-    output = run_command("--speed 100 --hiccups 50 --seed {seed} --longest 3 trace").stdout
+    output = run_command(
+      "--speed 100 --hiccups 50 --seed {seed} --longest 3 {option(writes_off)}trace"
+    ).stdout
   })
 
   output
@@ -134,9 +141,9 @@ fn different_lines(trace: [Text], cpu: Cpu) -> List<Line> {
 
 fn whole(word: Str) -> Int { word.to_int() else panic("expected a whole number") }
 
-// Returns the state in each of the vCPU's seconds that's counted, and the rows of its transitions
-// that aren't placed.
-fn judge(lines: [Line]) -> (List<State>, List<Text>) {
+// Returns the state in each of the vCPU's seconds that's counted, its transitions that are placed,
+// and the rows of those that aren't.
+fn judge(lines: [Line], writes_off: Bool = false) -> (List<State>, List<Line>, List<Text>) {
   var seconds = List<State>(), placed = List<Line>(), unplaced = List<Text>()
   for line in lines {
     before = placed.first_where(other => other.number == line.number - 1)
@@ -145,7 +152,7 @@ fn judge(lines: [Line]) -> (List<State>, List<Text>) {
       .filter(number => lines.all(other => other.number != number))
     why: Text = if lines.count(other => other.number == line.number) > 1 {
       "its number is shared"
-    } else if missing.first() is some(number) {
+    } else if not writes_off and missing.first() is some(number) {
       "held: number {number} hasn't arrived"
     } else if line.from == line.to {
       "it doesn't change the state"
@@ -166,7 +173,7 @@ fn judge(lines: [Line]) -> (List<State>, List<Text>) {
     unplaced.push("{line.number} {line.time}.000000 {line.from} {line.to} {why}")
   }
 
-  (seconds, unplaced)
+  (seconds, placed, unplaced)
 }
 
 // Adds lines to a scheduler's trace. Each has an old line's vCPU and number, and either its states
@@ -206,7 +213,7 @@ test "only the time between lines that nothing disputes is counted, and the othe
   for cpu in Cpu.all {
     lines = different_lines(trace, cpu)
     if lines.is_empty() { continue }
-    (seconds, unplaced) = judge(lines)
+    (seconds, _, unplaced) = judge(lines)
     vcpu_rows.push("{cpu.guest} {cpu.index} {times(seconds)}")
     for row in unplaced { unplaced_rows.push("{cpu.guest} {cpu.index} {row}") }
   }
@@ -216,33 +223,129 @@ test "only the time between lines that nothing disputes is counted, and the othe
   expect rows(report, "Transitions that couldn't be placed", 99) == unplaced_rows
 }
 
+// Takes out a line for each pick, while there are any.
+fn losing(trace: [Text], picks: [u8]) -> List<Text> {
+  var lines = copy trace
+  for pick in picks {
+    if not lines.is_empty() { _ = lines.remove(Int(pick) % lines.size) }
+  }
+
+  lines
+}
+
+fn shown(time: Int?) -> Text {
+  if time is some(known) { "{known}.000000" } else { "-" }
+}
+
+// Returns the rows of one vCPU's gaps.
+fn gap_rows(lines: [Line], placed: [Line]) -> List<Text> {
+  is_given =
+    List.filled_by(lines.last()?.number else 0, i => lines.any(line => line.number == i + 1))
+  var found = List<Text>(), last = 0
+  for run in is_given.chunks_by(given => given) {
+    first = last + 1
+    last += run.size
+    if run[0] { continue }
+    start = placed.last_where(line => line.number < first)?.time
+    end = placed.first_where(line => line.number > last)?.time
+    length: Int? = if start is some(from) and end is some(to) { to - from } else { none }
+    found.push("{first} {last} {shown(start)} {shown(end)} {shown(length)}")
+  }
+
+  found
+}
+
+// Adds up the time from each placed transition to the next, where a number lies between them.
+fn uncounted(placed: [Line]) -> Int {
+  var total = 0
+  for i in 1..placed.size {
+    if placed[i].number != placed[i - 1].number + 1 { total += placed[i].time - placed[i - 1].time }
+  }
+
+  total
+}
+
+test "each gap is written off, whatever else is wrong with the trace" (
+  steps: List<(Cpu, Few, Bool)>,
+  rivals: List<Rival>,
+  lost: List<u8>,
+  seed: u8,
+) with scenarios {
+  // A rival whose original is lost is likely to be a contradiction.
+  disputed = with_rivals(schedule(steps).lines, rivals.first_items(steps.size / 3 + 1))
+  trace = losing(disputed, lost.first_items(disputed.size / 2))
+
+  var vcpu_rows = List<Text>(), gaps = List<Text>(), unplaced_rows = List<Text>()
+  for cpu in Cpu.all {
+    lines = different_lines(trace, cpu)
+    if lines.is_empty() { continue }
+    (seconds, placed, unplaced) = judge(lines, writes_off: true)
+    vcpu_rows.push("{cpu.guest} {cpu.index} {times(seconds)} {shown(uncounted(placed))}")
+    for row in gap_rows(lines, placed) { gaps.push("{cpu.guest} {cpu.index} {row}") }
+    for row in unplaced { unplaced_rows.push("{cpu.guest} {cpu.index} {row}") }
+  }
+
+  report = replay(trace, seed, writes_off: true)
+  expect rows(report, "Seconds per vCPU", 7) == vcpu_rows
+  expect rows(report, "Gaps written off", 99) == gaps
+  expect rows(report, "Transitions that couldn't be placed", 99) == unplaced_rows
+  expect counts(report).last() == gaps.size
+}
+
+test "losing lines never makes up time" (steps: List<(Cpu, Few, Bool)>, lost: List<u8>, seed: u8)
+    with scenarios {
+  scheduler = schedule(steps)
+  trace = losing(scheduler.lines, lost.first_items(steps.size / 2))
+  outcome = run_on(
+    [("trace", trace.join("\n"))],
+    "--write-off --speed 100 --hiccups 50 --seed {seed} --show-windows trace",
+  )
+  expect outcome.exit_code == 0 and outcome.stderr == ""
+  expect outcome.stdout.contains("\n{trace.size} placed, 0 not placed, ")
+
+  // Each window has just what the scheduler did in its seconds.
+  for row in rows(outcome.stdout, "Seconds per window", 8) {
+    words = row.words().list()
+    cpu = Cpu.all.first_where(one => row.starts_with("{one.guest} {one.index} "))
+      else panic("expected a vCPU")
+    (start, end) = (whole(words[3].trim_suffix(".000000")), whole(words[4].trim_suffix(".000000")))
+    expect words[5..].join(" ") == times(scheduler.seconds[cpu][start..end])
+  }
+}
+
 // Returns the exit code, and the whole final report but for the count of repeats. The first `split`
 // lines are in one file, and the rest in another.
-fn outcome(lines: [Text], split: Size, pace: Pace) -> (Int, Text) {
+fn outcome(lines: [Text], split: Size, pace: Pace, writes_off: Bool) -> (Int, Text) {
   files: [(Str, [u8])] = [("a", lines[..split].join("\n")), ("b", lines[split..].join("\n"))]
   var exit_code = 0, output = ""
   scenarios.run(main.main, autostart: false, files: files, () => {
     process = start_command(
-      "--speed {pace.speed} --hiccups {pace.hiccups} --seed {pace.seed} --show-windows a b"
+      "--speed {pace.speed} --hiccups {pace.hiccups} --seed {pace.seed} {option(writes_off)}--show-windows a b"
     )
     exit_code = process.wait_for_exit(1h) else panic("the replay didn't end")
     output = process.stdout()
   })
 
-  (report, some(_)) = output.cut_text(" not placed, ") else panic("a report ends with its counts")
-  (exit_code, report)
+  (report, some(rest)) =
+    output.cut_text(" not placed, ") else panic("a report ends with its counts")
+  (_, some(gaps)) = rest.cut_text(" ignored") else panic("a report counts the repeats")
+  (exit_code, "{report}{gaps}")
 }
 
 test "the final report is the same at any pace, and in any order of files and lines" (
   steps: List<(Cpu, Few, Bool)>,
   rivals: List<Rival>,
+  lost: List<u8>?,
+  writes_off: Bool,
   pace: Pace,
   split: u8,
 ) with scenarios {
-  trace = with_rivals(schedule(steps).lines, rivals)
+  trace =
+    losing(with_rivals(schedule(steps).lines, rivals), (lost else []).first_items(steps.size / 2))
   var shuffled = copy trace, rng = random.new(pace.seed)
   rng.shuffle(edit shuffled)
-  expect outcome(shuffled, min(Int(split), trace.size), pace) == outcome(trace, 0, Pace {})
+  expect outcome(shuffled, min(Int(split), trace.size), pace, writes_off)
+    == outcome(trace, 0, Pace {}, writes_off)
 }
 
 // Returns the numbers in a report's last line.
@@ -251,24 +354,20 @@ fn counts(report: Str) -> List<Int> {
   last.words().filter_map(word => word.to_int())
 }
 
-// Returns each vCPU's steal, running and halted time, in seconds.
-fn totals(report: Str) -> Map<Text, List<Int>> {
-  Map.of(rows(report, "Seconds per vCPU", 6), row => {
+// Returns each vCPU's steal, running and halted time, and any uncounted time, in seconds.
+fn totals(report: Str, writes_off: Bool = false) -> Map<Text, List<Int>> {
+  Map.of(rows(report, "Seconds per vCPU", if writes_off { 7 } else { 6 }), row => {
     words = row.words().list()
     (words[..3].join(" "), words[3..].map(word => whole(word.trim_suffix(".000000"))))
   })
 }
 
-test "every report accounts for each different line, and none takes back what another showed" (
-  steps: List<(Cpu, Few, Bool)>,
-  rivals: List<Rival>,
-  pauses: List<Few>,
-  seed: u8,
-) with scenarios {
-  trace = with_rivals(schedule(steps).lines, rivals.first_items(steps.size / 3 + 1))
+// Asks for a report after each pause, and returns them all, with the final one.
+fn reports_on(trace: [Text], pauses: [Few], seed: u8, writes_off: Bool = false) -> List<Text> {
   var output = ""
   scenarios.run(main.main, autostart: false, files: [("trace", trace.join("\n"))], () => {
-    process = start_command("--hiccups 70 --seed {seed} --longest 1000000 trace")
+    process =
+      start_command("--hiccups 70 --seed {seed} --longest 1000000 {option(writes_off)}trace")
     for pause in pauses {
       if process.wait_for_exit(pause * 1s + 30ms) is not none { break }
       process.signal(:usr1)
@@ -278,7 +377,17 @@ test "every report accounts for each different line, and none takes back what an
     output = process.stdout()
   })
 
-  reports = output.split_text("== ").list()[1..]
+  output.split_text("== ").list()[1..].map(report => "{report}")
+}
+
+test "every report accounts for each different line, and none takes back what another showed" (
+  steps: List<(Cpu, Few, Bool)>,
+  rivals: List<Rival>,
+  pauses: List<Few>,
+  seed: u8,
+) with scenarios {
+  trace = with_rivals(schedule(steps).lines, rivals.first_items(steps.size / 3 + 1))
+  reports = reports_on(trace, pauses, seed)
   for i, report in reports {
     match counts(report)[..] {
       [placed, unplaced, _] =>
@@ -297,6 +406,38 @@ test "every report accounts for each different line, and none takes back what an
 
     for vcpu, shown in totals(report) {
       expect every column in 0..3 { shown[column] <= totals(next)[vcpu][column] }
+    }
+  }
+}
+
+test "in every report that writes gaps off, the times span the transitions placed so far" (
+  steps: List<(Cpu, Few, Bool)>,
+  rivals: List<Rival>,
+  lost: List<u8>,
+  pauses: List<Few>,
+  seed: u8,
+) with scenarios {
+  disputed = with_rivals(schedule(steps).lines, rivals.first_items(steps.size / 3 + 1))
+  trace = losing(disputed, lost.first_items(disputed.size / 2))
+  reports = reports_on(trace, pauses, seed, writes_off: true)
+  for i, report in reports {
+    [placed_count, unplaced_count, _, gaps, ..] =
+      counts(report)[..] else panic("expected four counts")
+    expect placed_count + unplaced_count + (counts(report).get(4) else 0) == Set.of(trace).size
+    expect gaps == rows(report, "Gaps written off", 5).size
+
+    for cpu in Cpu.all {
+      vcpu = "{cpu.guest} {cpu.index}"
+      times_shown = totals(report, writes_off: true).get(vcpu) else continue
+      (_, placed, _) = judge(different_lines(trace, cpu), writes_off: true)
+      last = (placed.first()?.time else 0) + times_shown.sum()
+      row = rows(report, "Seconds per vCPU", 99).first_where(one => one.starts_with(vcpu))
+        else panic("it has totals")
+      expect row.ends_with(" unknown") or row.ends_with(" since {last}.000000")
+      expect if placed.is_empty() { last == 0 } else { placed.any(line => line.time == last) }
+
+      next = totals(reports.get(i + 1) else continue, writes_off: true)
+      expect every column in 0..4 { times_shown[column] <= next[vcpu][column] }
     }
   }
 }

@@ -38,3 +38,29 @@ code=0
 expect_count 1 ' 0  0\.000050  0\.000049  0\.000000    50\.5  running since 1\.200100$'
 expect_count 400000 ' its number is shared$'
 expect_count 1 '^100 placed, 400000 not placed, [0-9]+ repeats ignored$'
+
+# A capture begins at a huge number, and loses every third line of the 900,000 that follow.
+awk 'BEGIN {
+  for (i = 1; i <= 900000; i++)
+    if (i % 3) printf "%.6f ash db 0 9223372036850%06d %s\n", i / 1000000, i,
+      (i % 2 ? "running runnable" : "runnable running")
+}' > lossy
+"$PROGRAM" --hiccups 30 --write-off lossy > out
+
+expect_count 1 ' 0  0\.150000  0\.150000  0\.000000   0\.599998    50\.0  runnable since 0\.899999$'
+expect_count 1 ' 1  9223372036850000000  +-  0\.000001  +-$'
+expect_count 299999 '  0\.000002$'
+expect_count 1 '^600000 placed, 0 not placed, [0-9]+ repeats ignored, 300000 gaps written off$'
+
+# Nothing is placed between 300,000 gaps, so they all have one span.
+awk 'BEGIN {
+  print "0 ash db 0 1 halted runnable"
+  for (i = 1; i < 300000; i++) print "0.5 ash db 0", 2 * i + 1, "halted halted"
+  print "1 ash db 0 600001 runnable running"
+}' > broken
+code=0
+"$PROGRAM" --hiccups 30 --write-off broken > out || code=$?
+[ "$code" = 1 ] || { echo "expected exit code 1, but got $code"; exit 1; }
+
+expect_count 300000 '[02468]  0\.000000  1\.000000  1\.000000$'
+expect_count 1 '^2 placed, 299999 not placed, [0-9]+ repeats ignored, 300000 gaps written off$'
