@@ -174,7 +174,10 @@ pub fn Account.entry_for(self, number: Number) -> Entry {
     if entry.covers(number) { entry == result }
   }
 
-  @entries[@entries.partition_point(entry => entry.last_number() < number)]
+  // A search costs cache misses, and isn't needed until a gap has moved the entries up.
+  if @entries.get(number - 1) is some(entry) and entry.last_number() == number { return entry }
+
+  @entries[@entries.partition_point(one => one.last_number() < number)]
 }
 
 // The state is unknown before the first transition, and after any entry that isn't placed.
