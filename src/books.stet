@@ -1,4 +1,5 @@
 // The ledgers of all the vCPUs.
+import ./account { Interval }
 import ./census { Census }
 import ./ledger { Ledger, Receipt }
 import ./timeline { WindowLength }
@@ -42,6 +43,14 @@ pub spec fn Books.ledger_of(self, vcpu: VcpuId) -> Ledger {
 
 pub spec fn Books.has(self, vcpu: VcpuId, transition: Transition) -> Bool {
   @ledgers.get(vcpu) is some(own) and own.has(transition)
+}
+
+pub spec fn Books.is_unplaced(self, vcpu: VcpuId, transition: Transition) -> Bool {
+  @ledgers.get(vcpu) is some(own) and own.is_unplaced(transition)
+}
+
+pub spec fn Books.waits(self, vcpu: VcpuId) -> [Interval] {
+  if @ledgers.get(vcpu) is some(own) { account.waits(own.account.entries) } else { [] }
 }
 
 pub spec fn Books.arrived_count(self) -> Int {

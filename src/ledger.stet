@@ -247,9 +247,33 @@ proof fn is_contained(a: Ledger, b: Ledger) {
     number <= b.account.last_number or b.held.get(number) == transition
   }
 
-  // Otherwise `b` would have the transition that's next in order, and not have entered it.
-  if a.account.entries.get(b.account.entries.size) is some(entry)
-      and entry.transition() is some(next) {
-    prove b.has(next)
+  prove every i, entry in a.account.entries {
+    i < b.account.entries.size and b.account.entries[i].is_like(entry)
+  } by {
+    has_like_entry(a, b, i)
   }
+
+  if not a.account.entries.is_empty() { has_like_entry(a, b, a.account.entries.size - 1) }
+}
+
+// The entries before this one are alike, so in both ledgers it's the turn of the same number.
+proof fn has_like_entry(a: Ledger, b: Ledger, at: Int) {
+  require every transition: Transition {
+    if a.has(transition) { b.has(transition) }
+  }
+
+  require a.shared_numbers == b.shared_numbers and a.lost == b.lost
+  require 0 <= at < a.account.entries.size
+  claim at < b.account.entries.size and b.account.entries[at].is_like(a.account.entries[at])
+
+  if at > 0 { has_like_entry(a, b, at - 1) }
+  entry = a.account.entries[at]
+  prove account.last_number_in(b.account.entries[..at]) + 1 == entry.first_number()
+  if entry.transition() is some(transition) {
+    prove a.has(transition)
+    prove b.stands(transition)
+  }
+
+  prove at < b.account.entries.size
+  prove b.account.entries[at].first_number() == entry.first_number()
 }

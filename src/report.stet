@@ -30,6 +30,13 @@ pub fn render(books: Books, layout: Layout) -> Text {
   if books.census.writes_off { sections.push(gap_section(books, vcpus)) }
   sections.push(unplaced_section(books, vcpus))
   sections.push(tally(books, layout.is_final))
+  joined(sections)
+}
+
+fn joined(sections: [Text]) -> Text {
+  claim every one in sections { result.contains(one) }
+  claim if sections.last() is some(last) { result.ends_with(last) }
+
   sections.join("\n")
 }
 
@@ -111,19 +118,14 @@ fn wait_row(wait: Wait) -> List<Text> {
 fn all_waits(books: Books, vcpus: [VcpuId]) -> List<Wait> {
   proved require is_permutation(vcpus, books.ledgers.keys())
   claim every vcpu: VcpuId {
-    result.filter(wait => wait.vcpu == vcpu).map(wait => wait.interval)
-      == account.waits(books.ledger_of(vcpu).account.entries)
+    result.filter(wait => wait.vcpu == vcpu).map(wait => wait.interval) == books.waits(vcpu)
   }
 
   var waits = List<Wait>()
   for at, vcpu in vcpus {
     invariant every owner: VcpuId {
       waits.filter(wait => wait.vcpu == owner).map(wait => wait.interval)
-        == if vcpus[..at].has(owner) {
-          account.waits(books.ledger_of(owner).account.entries)
-        } else {
-          []
-        }
+        == if vcpus[..at].has(owner) { books.waits(owner) } else { [] }
     }
 
     intervals = books.ledgers[vcpu].account.steal_intervals()
@@ -212,7 +214,7 @@ fn all_unplaced(books: Books, vcpus: [VcpuId]) -> List<Unplaced> {
   claim every vcpu: VcpuId {
     every transition: Transition {
       result.count(item => item.vcpu == vcpu and item.transition == transition)
-        == if books.ledger_of(vcpu).is_unplaced(transition) { 1 } else { 0 }
+        == if books.is_unplaced(vcpu, transition) { 1 } else { 0 }
     }
   }
 
@@ -223,11 +225,7 @@ fn all_unplaced(books: Books, vcpus: [VcpuId]) -> List<Unplaced> {
     invariant every owner: VcpuId {
       every transition: Transition {
         items.count(item => item.vcpu == owner and item.transition == transition)
-          == if books.ledger_of(owner).is_unplaced(transition) {
-            vcpus[..at].count_of(owner)
-          } else {
-            0
-          }
+          == if books.is_unplaced(owner, transition) { vcpus[..at].count_of(owner) } else { 0 }
       }
     }
 
@@ -250,9 +248,18 @@ fn all_unplaced(books: Books, vcpus: [VcpuId]) -> List<Unplaced> {
     vcpus.count_of(vcpu) == if books.ledgers.has(vcpu) { 1 } else { 0 }
   } by {
     permutation_count_of(vcpus, books.ledgers.keys(), vcpu)
+    counts_once(books.ledgers.keys(), vcpu)
   }
 
   items
+}
+
+proof fn counts_once(vcpus: [VcpuId], vcpu: VcpuId) {
+  require every j in 0..vcpus.size {
+    every i in 0..j { vcpus[i] != vcpus[j] }
+  }
+
+  claim vcpus.count_of(vcpu) == if vcpus.has(vcpu) { 1 } else { 0 }
 }
 
 // Returns each transition that isn't placed, with the reason, in order of number.
@@ -318,24 +325,29 @@ fn tally(books: Books, is_final: Bool) -> Text {
   claim result.starts_with(
     "{books.placed_count()} placed, {books.unplaced_count()} not placed, {books.repeats} repeat"
   )
-  claim not books.census.writes_off or result.contains(" ignored, {books.gap_count()} gap")
-  claim if not is_final {
-    result.ends_with(", {books.to_arrive_count()} still to arrive\n")
-  }
-
-  claim if is_final {
-    result.ends_with(if books.census.writes_off { " written off\n" } else { " ignored\n" })
-  }
+  claim result.ends_with(
+    if is_final {
+      " ignored{gap_tally(books)}\n"
+    } else {
+      "{gap_tally(books)}, {books.to_arrive_count()} still to arrive\n"
+    }
+  )
 
   repeats = if books.repeats == 1 { "1 repeat" } else { "{books.repeats} repeats" }
-  var counts =
-    "{books.placed_count()} placed, {books.unplaced_count()} not placed, {repeats} ignored"
-  if books.census.writes_off {
-    gaps = books.gap_count()
-    counts.add(if gaps == 1 { ", 1 gap written off" } else { ", {gaps} gaps written off" })
+  counts = "{books.placed_count()} placed, {books.unplaced_count()} not placed, {repeats} ignored{gap_tally(books)}"
+  if is_final { "{counts}\n" } else { "{counts}, {books.to_arrive_count()} still to arrive\n" }
+}
+
+fn gap_tally(books: Books) -> Text {
+  claim if books.census.writes_off {
+    result.starts_with(", {books.gap_count()} gap")
+  } else {
+    result == ""
   }
 
-  if is_final { "{counts}\n" } else { "{counts}, {books.to_arrive_count()} still to arrive\n" }
+  if not books.census.writes_off { return "" }
+  count = books.gap_count()
+  if count == 1 { ", 1 gap written off" } else { ", {count} gaps written off" }
 }
 
 type Column = left(Text) | right(Text)
