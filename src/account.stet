@@ -58,6 +58,7 @@ pub type Account {
   }
 
   claim if @entries.last() is some(:placed(last)) { @timeline.open.end == last.time }
+  claim @timeline.open.end == (last_time(@entries) else 0)
 
   // Placed transitions are in order of time, and consecutive ones agree on the state between them.
   claim every i, entry in @entries {
@@ -73,6 +74,14 @@ pub type Account {
   claim @timeline.totals.steal == time_in(:runnable, @entries)
   claim @timeline.totals.running == time_in(:running, @entries)
   claim @timeline.totals.halted == time_in(:halted, @entries)
+
+  // The rest of the time from the first placed transition to the last lies across breaks.
+  claim @timeline.totals.steal
+      + @timeline.totals.running
+      + @timeline.totals.halted
+      + time_across_breaks(@entries)
+    == @timeline.open.end - (first_time(@entries) else 0)
+  claim if first_time(@entries) is none { time_across_breaks(@entries) == 0 }
 
   // A window begins and ends at multiples of the length, or where counting begins or breaks
   // off.
@@ -350,8 +359,53 @@ pub fn Account.steal_intervals(self) -> List<Interval> {
   intervals
 }
 
+// The time of the first placed transition.
+spec fn first_time(entries: [Entry]) -> Micros? {
+  last = try entries.last()
+  if first_time(entries[..entries.size - 1]) is some(time) { return time }
+  if last is :placed(transition) { transition.time } else { none }
+}
+
+// The time of the last placed transition.
+spec fn last_time(entries: [Entry]) -> Micros? {
+  claim (result is none) == (first_time(entries) is none)
+
+  last = try entries.last()
+  if last is :placed(transition) { transition.time } else { last_time(entries[..entries.size - 1]) }
+}
+
+// Adds up the time from each placed transition to the next, wherever other entries part them.
+spec fn time_across_breaks(entries: [Entry]) -> Int {
+  last = entries.last() else return 0
+  earlier = entries[..entries.size - 1]
+  if last is :placed(transition)
+      and not is_counting(earlier)
+      and last_time(earlier) is some(start) {
+    time_across_breaks(earlier) + transition.time - start
+  } else {
+    time_across_breaks(earlier)
+  }
+}
+
+proof fn first_time_is_found(entries: [Entry]) {
+  claim every i, entry in entries {
+    if entry is :placed(first) and every j in 0..i { entries[j] is not :placed(_) } {
+      first_time(entries) == first.time
+    }
+  }
+
+  claim (first_time(entries) is none) == every entry in entries { entry is not :placed(_) }
+
+  if not entries.is_empty() { first_time_is_found(entries[..entries.size - 1]) }
+}
+
 // Returns the time between the first and the last placed transitions that isn't in the totals.
 pub fn Account.uncounted(self) -> Micros {
+  claim result == time_across_breaks(@entries)
+  claim @timeline.totals.steal + @timeline.totals.running + @timeline.totals.halted + result
+    == (last_time(@entries) else 0) - (first_time(@entries) else 0)
+
+  proof first_time_is_found(@entries)
   some(:placed(first)) = @entries.first_where(entry => entry is :placed(_)) else return 0
   totals = @timeline.totals
   @timeline.now() - first.time - totals.steal - totals.running - totals.halted
