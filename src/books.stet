@@ -1,6 +1,7 @@
 // The ledgers of all the vCPUs.
 import ./account { Interval }
 import ./census { Census }
+import ./gaps { Gap }
 import ./ledger { Ledger, Receipt }
 import ./timeline { WindowLength }
 import ./traces { Traces }
@@ -51,6 +52,14 @@ pub spec fn Books.is_unplaced(self, vcpu: VcpuId, transition: Transition) -> Boo
 
 pub spec fn Books.waits(self, vcpu: VcpuId) -> [Interval] {
   if @ledgers.get(vcpu) is some(own) { account.waits(own.account.entries) } else { [] }
+}
+
+pub spec fn Books.gaps_written_off(self, vcpu: VcpuId) -> [Gap] {
+  if @ledgers.get(vcpu) is some(own) {
+    own.account.entries.filter_map(entry => entry.gap())
+  } else {
+    []
+  }
 }
 
 pub spec fn Books.arrived_count(self) -> Int {
@@ -147,6 +156,51 @@ pub proof fn nothing_disputed_is_placed(
   require traces.by_vcpu.get(vcpu) is some(recorded) and recorded.has(one) and recorded.has(rival)
   require one.number == rival.number and one != rival
   claim if books.ledgers.get(vcpu) is some(own) { not own.is_placed(one) }
+}
+
+// What's written off is a whole run of lost numbers, and nothing is without the option.
+pub proof fn only_gaps_are_written_off(books: Books, traces: Traces, vcpu: VcpuId, gap: Gap) {
+  require books.census.is_of(traces)
+  require books.ledgers.get(vcpu) is some(own) and own.account.entries.has(:written_off(gap))
+  claim books.census.writes_off
+  claim every number in gap.first..=gap.last { census.is_lost_in(traces, vcpu, number) }
+  claim not census.is_lost_in(traces, vcpu, gap.first - 1)
+  claim gap.last < Int.max_value() and not census.is_lost_in(traces, vcpu, gap.last + 1)
+
+  lost = books.ledgers[vcpu].lost
+  prove lost.runs.has(gap)
+  prove every number: Int { lost.covers(number) == books.census.loses(vcpu, number) }
+  prove lost.covers(gap.first) and lost.covers(gap.last)
+  prove not lost.covers(gap.first - 1) and not lost.covers(gap.last + 1)
+}
+
+// True if they're the books of these traces, and all of this vCPU's transitions have arrived.
+spec fn Books.is_complete(self, traces: Traces, vcpu: VcpuId) -> Bool {
+  @census.is_of(traces)
+    and @ledgers.has(vcpu)
+    and traces.by_vcpu.get(vcpu) is some(recorded)
+    and every transition: Transition { @has(vcpu, transition) == recorded.has(transition) }
+}
+
+// In the end nothing is held, and each lost number is in exactly one gap.
+pub proof fn every_gap_is_written_off(books: Books, traces: Traces, vcpu: VcpuId) {
+  require books.census.writes_off and books.is_complete(traces, vcpu)
+  claim books.ledgers[vcpu].held.is_empty()
+  claim every number: Int {
+    books.ledgers[vcpu].account.entries.count(
+      entry => entry is :written_off(_) and entry.covers(number)
+    ) == if census.is_lost_in(traces, vcpu, number) { 1 } else { 0 }
+  }
+
+  prove every number: Int {
+    books.ledgers[vcpu].lost.covers(number) == books.census.loses(vcpu, number)
+  }
+
+  prove every transition: Transition {
+    books.ledgers[vcpu].has(transition) == books.has(vcpu, transition)
+  }
+
+  ledger.no_gap_is_left(books.ledgers[vcpu], traces.by_vcpu[vcpu])
 }
 
 pub spec fn Books.are_all_placed(self) -> Bool {

@@ -217,6 +217,51 @@ pub fn Ledger.record(edit self, arrival: Transition) -> Receipt {
   :entered
 }
 
+// Once the whole trace has arrived, every number up to its highest has had its turn.
+pub proof fn no_gap_is_left(one: Ledger, trace: [Transition]) {
+  require every number: Int { one.lost.covers(number) == gaps.is_lost(number, trace) }
+  require every transition: Transition { one.has(transition) == trace.has(transition) }
+  claim one.held.is_empty()
+  claim every number: Int {
+    one.account.entries.count(entry => entry is :written_off(_) and entry.covers(number))
+      == if gaps.is_lost(number, trace) { 1 } else { 0 }
+  }
+
+  prove every transition in trace { transition.number != one.account.last_number + 1 } by {
+    prove one.has(transition)
+  }
+
+  prove every transition in trace { transition.number <= one.account.last_number } by {
+    if one.account.next_number() is some(next) { prove not gaps.is_lost(next, trace) }
+  }
+
+  prove every _, transition in one.held { one.has(transition) }
+  prove every number: Int {
+    one.account.entries.count(entry => entry is :written_off(_) and entry.covers(number))
+      == if gaps.is_lost(number, trace) { 1 } else { 0 }
+  } by {
+    is_written_off_once(one, number, one.account.entries.size)
+  }
+}
+
+proof fn is_written_off_once(one: Ledger, number: Int, size: Int) {
+  require 0 <= size <= one.account.entries.size
+  claim one.account.entries[..size].count(
+    entry => entry is :written_off(_) and entry.covers(number)
+  )
+    == if one.lost.covers(number)
+        and number <= account.last_number_in(one.account.entries[..size]) {
+          1
+        } else {
+          0
+        }
+
+  if size > 0 {
+    is_written_off_once(one, number, size - 1)
+    prove is_right_kind(one.account.entries[size - 1], one.shared_numbers, one.lost)
+  }
+}
+
 // Two ledgers that were given the same transitions are equal, whatever the order and however often
 // each arrived.
 pub proof fn order_makes_no_difference(a: Ledger, b: Ledger) {

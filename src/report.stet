@@ -163,11 +163,12 @@ fn longest(take waits: List<Wait>, count: Size) -> List<Wait> {
 }
 
 fn gap_section(books: Books, vcpus: [VcpuId]) -> Text {
-  var rows = List<List<Text>>()
-  for vcpu in vcpus {
-    for one in books.ledgers[vcpu].account.write_offs() { rows.push(gap_row(vcpu, one)) }
-  }
+  proved require is_permutation(vcpus, books.ledgers.keys())
+  claim last section(_, _, rows) returned table
+    and result == table
+    and rows == all_gaps(books, vcpus).map(item => gap_row(item))
 
+  rows = all_gaps(books, vcpus).map(item => gap_row(item))
   number_columns: List<Column> = [:right("FIRST"), :right("LAST")]
   section(
     "Gaps written off",
@@ -176,10 +177,44 @@ fn gap_section(books: Books, vcpus: [VcpuId]) -> Text {
   )
 }
 
-fn gap_row(vcpu: VcpuId, write_off: WriteOff) -> List<Text> {
-  WriteOff { gap, start, end } = write_off
+data ListedGap { vcpu: read VcpuId, write_off: WriteOff }
+
+// Lists the gaps that have been written off, in order of vCPU and then of number.
+fn all_gaps(books: Books, vcpus: [VcpuId]) -> List<ListedGap> {
+  proved require is_permutation(vcpus, books.ledgers.keys())
+  claim every vcpu: VcpuId {
+    result.filter(item => item.vcpu == vcpu).map(item => item.write_off.gap)
+      == books.gaps_written_off(vcpu)
+  }
+
+  var items = List<ListedGap>()
+  for at, vcpu in vcpus {
+    invariant every owner: VcpuId {
+      items.filter(item => item.vcpu == owner).map(item => item.write_off.gap)
+        == if vcpus[..at].has(owner) { books.gaps_written_off(owner) } else { [] }
+    }
+
+    found = books.ledgers[vcpu].account.write_offs()
+    more = found.map(write_off => ListedGap { vcpu, write_off })
+    prove not vcpus[..at].has(vcpu) by {
+      permutation_distinct(vcpus, books.ledgers.keys(), id => id)
+    }
+
+    prove every owner: VcpuId {
+      more.filter(item => item.vcpu == owner).map(item => item.write_off.gap)
+        == if owner == vcpu { found.map(one => one.gap) } else { [] }
+    }
+
+    items.append(more)
+  }
+
+  items
+}
+
+fn gap_row(item: ListedGap) -> List<Text> {
+  WriteOff { gap, start, end } = item.write_off
   length: Micros? = if start is some(from) and end is some(to) { to - from } else { none }
-  vcpu_cells(vcpu)
+  vcpu_cells(item.vcpu)
     + ["{gap.first}", "{gap.last}"]
     + [start, end, length].map(time => if time is some(known) { seconds(known) } else { "-" })
 }
