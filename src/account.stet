@@ -70,6 +70,13 @@ pub type Account {
     }
   }
 
+  // A transition is placed if and only if it fits those before it.
+  claim every i, entry in @entries {
+    if entry.transition() is some(transition) {
+      (entry is :placed(_)) == fits(transition, @entries[..i])
+    }
+  }
+
   // Each interval is counted once, and nothing else is counted.
   claim @timeline.totals.steal == time_in(:runnable, @entries)
   claim @timeline.totals.running == time_in(:running, @entries)
@@ -102,6 +109,12 @@ pub type Account {
 
 pub spec fn last_number_in(entries: [Entry]) -> Int {
   if entries.last() is some(last) { last.last_number() } else { 0 }
+}
+
+spec fn fits(transition: Transition, earlier: [Entry]) -> Bool {
+  transition.from != transition.to
+    and transition.time >= (last_time(earlier) else 0)
+    and if earlier.last() is some(:placed(last)) { last.to == transition.from }
 }
 
 // True if no placed transition is later than `time`.
@@ -297,6 +310,74 @@ pub spec fn replayed(window_length: WindowLength, entries: [Entry]) -> Account? 
 pub proof fn same_transitions_replay_alike(window_length: WindowLength, a: [Entry], b: [Entry]) {
   require a.size == b.size and every i, entry in a { entry.is_like(b[i]) }
   claim replayed(window_length, a) == replayed(window_length, b)
+}
+
+// Time is counted from `first` to `second`, in the state that `first` went to.
+pub spec fn Account.counts(self, first: Transition, second: Transition) -> Bool {
+  any i in 1..@entries.size {
+    @entries[i - 1] == :placed(first) and @entries[i] == :placed(second)
+  }
+}
+
+// An account of some of another's placed transitions refuses none, and counts nothing new.
+pub proof fn a_part_fits(part: Account, whole: Account) {
+  require every entry in part.entries {
+    if entry.transition() is some(transition) { whole.entries.has(:placed(transition)) }
+  }
+
+  claim every entry in part.entries { entry is not :refused(_, _) }
+  claim every first: Transition {
+    every second: Transition {
+      if part.counts(first, second) { whole.counts(first, second) }
+    }
+  }
+
+  prove every i, entry in part.entries { entry is not :refused(_, _) } by {
+    if entry.transition() is some(transition) {
+      earlier = part.entries[..i]
+      last_time_is_placed(earlier)
+      prove every other in earlier {
+        if other is :placed(first) { first.time <= transition.time }
+      } by {
+        if other is :placed(first) { placed_in_order(whole, first, transition) }
+      }
+
+      if earlier.last() is some(:placed(last)) { placed_in_order(whole, last, transition) }
+      prove fits(transition, earlier)
+    }
+  }
+
+  prove every i in 1..part.entries.size {
+    if part.entries[i - 1] is :placed(first) and part.entries[i] is :placed(second) {
+      whole.counts(first, second)
+    }
+  } by {
+    if part.entries[i - 1] is :placed(first) and part.entries[i] is :placed(second) {
+      placed_in_order(whole, first, second)
+    }
+  }
+}
+
+proof fn last_time_is_placed(entries: [Entry]) {
+  claim if last_time(entries) is some(time) {
+    any entry in entries { entry is :placed(transition) and transition.time == time }
+  }
+}
+
+proof fn placed_in_order(one: Account, first: Transition, second: Transition) {
+  require one.entries.has(:placed(first)) and one.entries.has(:placed(second))
+  require first.number < second.number
+  claim first.time <= second.time
+  claim if first.number + 1 == second.number {
+    first.to == second.from and one.counts(first, second)
+  }
+
+  if one.entries.find(:placed(first)) is some(i) and one.entries.find(:placed(second)) is some(j) {
+    prove i < j
+    prove is_counted_by(second.time, one.entries[..j])
+    prove one.entries[..j][i] == :placed(first)
+    prove one.entries[i + 1].first_number() == first.number + 1
+  }
 }
 
 // No time has been counted after `now`, so a window gains nothing by reaching past it.

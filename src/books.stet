@@ -203,6 +203,37 @@ pub proof fn every_gap_is_written_off(books: Books, traces: Traces, vcpu: VcpuId
   ledger.no_gap_is_left(books.ledgers[vcpu], traces.by_vcpu[vcpu])
 }
 
+// If `whole` placed every line that `traces` still has of this vCPU, they're all placed again, and
+// every interval that's counted was counted in `whole`.
+pub proof fn losing_lines_makes_up_no_time(
+  books: Books,
+  traces: Traces,
+  vcpu: VcpuId,
+  whole: Ledger,
+) {
+  require books.census.writes_off and books.is_complete(traces, vcpu)
+  require every transition in traces.by_vcpu[vcpu] { whole.is_placed(transition) }
+  claim every transition in traces.by_vcpu[vcpu] { books.ledgers[vcpu].is_placed(transition) }
+  claim every first: Transition {
+    every second: Transition {
+      if books.ledgers[vcpu].account.counts(first, second) { whole.account.counts(first, second) }
+    }
+  }
+
+  part = books.ledgers[vcpu]
+  every_gap_is_written_off(books, traces, vcpu)
+  prove every transition: Transition { part.has(transition) == books.has(vcpu, transition) }
+  prove every entry in part.account.entries {
+    if entry.transition() is some(transition) {
+      part.has(transition) and whole.is_placed(transition)
+    }
+  }
+
+  account.a_part_fits(part.account, whole.account)
+  prove every number: Int { not books.census.shares(vcpu, number) }
+  prove part.conflicts.is_empty()
+}
+
 pub spec fn Books.are_all_placed(self) -> Bool {
   every _, one in @ledgers {
     every transition: Transition { not one.is_unplaced(transition) }
