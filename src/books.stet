@@ -123,7 +123,9 @@ pub proof fn order_makes_no_difference(a: Books, b: Books) {
     }
   }
 
-  require every vcpu: VcpuId { a.census.gaps(vcpu) == b.census.gaps(vcpu) }
+  require every vcpu: VcpuId {
+    every number: Int { a.census.loses(vcpu, number) == b.census.loses(vcpu, number) }
+  }
 
   require every vcpu: VcpuId {
     every transition: Transition { a.has(vcpu, transition) == b.has(vcpu, transition) }
@@ -140,6 +142,12 @@ pub proof fn order_makes_no_difference(a: Books, b: Books) {
   prove every vcpu, one in a.ledgers { b.ledgers.get(vcpu) == one } by {
     prove every transition: Transition { one.has(transition) == b.has(vcpu, transition) }
     prove b.ledgers.has(vcpu)
+    prove every number: Int { one.lost.covers(number) == a.census.loses(vcpu, number) }
+    prove every number: Int {
+      b.ledgers[vcpu].lost.covers(number) == b.census.loses(vcpu, number)
+    }
+
+    gaps.same_numbers_make_same_runs(one.lost, b.ledgers[vcpu].lost)
     ledger.order_makes_no_difference(one, b.ledgers[vcpu])
   }
 }
