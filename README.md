@@ -28,6 +28,7 @@ Shows how long each virtual CPU sat ready to run while another guest held its co
     elm   mail      0       4  8.500000  halted  runnable  held: number 3 hasn't arrived
 
     12 placed, 1 not placed, 0 repeats ignored
+    steal-ledger: some transitions are held for lost lines; try --write-off
 
 During the replay, Ctrl-\ or SIGUSR1 prints a report so far. Ctrl-C or SIGTERM prints one and stops. Its last line also counts the different transitions that were read and haven't arrived at all:
 
@@ -41,6 +42,7 @@ During the replay, Ctrl-\ or SIGUSR1 prints a report so far. Ctrl-C or SIGTERM p
 | `--longest N` | 10 | How many of the longest steal intervals to list. |
 | `--window TIME` | 1s | The length of a window. |
 | `--show-windows` | | Also list each vCPU's windows. |
+| `--write-off` | | Count what follows lost lines, and list the gaps. |
 
 The exit code is 0 if every transition was placed, 1 if some weren't, 2 for a bad trace or option, and 3 if the report couldn't be written.
 
@@ -60,6 +62,35 @@ Times are believed. If one is far ahead, or a vCPU's first is far too early, the
 
 The lines may be in any order, and in any of the files. The traces are kept in memory: ten million transitions take about 800 MB. Those that can't be placed take more, about 600 MB a million.
 
+## Lost lines
+
+A vCPU's number is *lost* if no trace gives it, but one gives that vCPU a higher number. A *gap* is a whole run of lost numbers. It begins at 1 if the capture began while the guest was running. A gap leaves the rest of its vCPU held, and a line on standard error then suggests `--write-off`.
+
+With that option, nothing is held for a gap, though a transition that's in the traces is still waited for. The time across a gap goes uncounted, even if the states on both sides agree. Windows are cut short there, and the state is unknown until the next transition that's placed, which still can't go back in time. Gaps alone don't make the exit code 1, and a gap's size costs no time or memory.
+
+    $ tmp/main --write-off --longest 0 samples/elm.trace
+    == Final ==
+    Seconds per vCPU
+    HOST  GUEST  VCPU     STEAL   RUNNING    HALTED  UNCOUNTED  STEAL%  LAST STATE
+    elm   mail      0  0.020000  0.000000  0.000000   1.480000   100.0  runnable since 8.500000
+
+    Seconds per guest
+    HOST  GUEST  VCPUS     STEAL   RUNNING    HALTED  UNCOUNTED  STEAL%
+    elm   mail       1  0.020000  0.000000  0.000000   1.480000   100.0
+
+    Gaps written off
+    HOST  GUEST  VCPU  FIRST  LAST     START       END   SECONDS
+    elm   mail      0      3     3  7.020000  8.500000  1.480000
+
+    Transitions that couldn't be placed: none
+
+    3 placed, 0 not placed, 0 repeats ignored, 1 gap written off
+
+- UNCOUNTED is the time between a vCPU's first and last placed transitions that wasn't counted, whether for a gap, a contradiction or a shared number. A guest's is the sum of its vCPUs'. STEAL% is still a share of the counted time.
+- FIRST and LAST are the lost numbers. START is the time of the last transition placed before the gap, and END that of the first placed after it. Each is `-` if there's none, and then so is SECONDS. Gaps with nothing placed between them show the same span, and UNCOUNTED has it once.
+
+Lines that were lost after a vCPU's highest number can't be noticed.
+
 ## What's proved
 
 These hold for whatever transitions the accountant receives, in whatever order. They're about calls that finish: there's no proof that the command ends, or that it never panics or runs out of memory.
@@ -69,9 +100,15 @@ These hold for whatever transitions the accountant receives, in whatever order. 
 - The numbers that are treated as shared are exactly those that the traces give to different transitions of one vCPU. None of those transitions is ever placed or held, so no counted interval begins or ends at one. That no other number arrives with two different transitions is checked on every call.
 - Time that has been counted is never taken back.
 - Recording a transition again changes nothing but the count of repeats. Asking for a report changes nothing.
-- Nothing is counted when a transition arrives early. It's held only while one before it is missing, whose number isn't shared.
+- Nothing is counted when a transition arrives early. It's held only while one before it is missing, whose number isn't shared or to be written off.
 - The accountant never loses a transition, makes one up or gives one to another vCPU. In its turn, a transition whose number isn't shared is placed if it changes the state, starts from the known state and doesn't go back in time. Otherwise it's kept as a contradiction, with a reason that's true.
 - Steal, running and halted time are each exactly the sum of the intervals between consecutive placed transitions.
+
+**Writing off**
+- Only whole runs of lost numbers are written off, and only with `--write-off`. That no transition arrives with such a number is checked on every call.
+- With it, once all of a vCPU's transitions have arrived, none is held, and each lost number is in exactly one gap.
+- Losing lines never makes up time. Take any lines out of traces in which every transition is placed. Once the rest have arrived, they're all placed, and every interval that's counted was counted before, in the same state.
+- At any point, a vCPU's steal, running, halted and uncounted time add up to exactly the time from its first placed transition to its last. The uncounted time is just that between placed transitions whose numbers aren't consecutive.
 
 **Windows**
 - Each window has the time that was spent between its own start and end, and its three totals add up to exactly its length. Windows don't overlap, and the vCPU's totals are theirs, so steal never exceeds the time that has passed on the host's clock.
@@ -79,6 +116,7 @@ These hold for whatever transitions the accountant receives, in whatever order. 
 
 **The report**
 - Every report has one row for each transition that was received and isn't placed, and none for any other. Its last line has the right counts. Still to arrive is the number of different transitions that were read, less those that were received, so with placed and not placed it adds up to that number.
+- With `--write-off`, every report has one row for each gap that has been written off, and no other, and its last line counts them.
 - A vCPU's steal intervals don't overlap, and add up to exactly its steal time. The ones that are listed are the longest of all the vCPUs', longest first, and as many as were asked for if there are that many.
 - The final report is of the ledgers that the replay left. If it's written, and no signal stopped the replay, the exit code is 0 if every transition that was received is placed, and otherwise 1.
 
@@ -89,10 +127,12 @@ These stop at the tables' rows. What's written in each cell, and how the tables 
 
 ## What's only tested
 
-- Reading the traces, the pace of the replay, how often hiccups happen, and that the options other than `--window` have their effect.
+- Reading the traces, the pace of the replay, how often hiccups happen, and that the options other than `--window` and `--write-off` have their effect.
 - That the whole final report and the exit code are the same at any pace, and in any order of files and lines. What's proved is that the ledgers are.
 - That every report but the final one says what's still to arrive.
 - The signals, that a report so far is printed, and that asking often doesn't stall the replay. One test of the whole command sees a transition held in one report so far, and counted in the next.
 - The report's tables per vCPU, per guest and per window, the order of rows that tie, and the wording. The tables per vCPU and per guest, the longest intervals and the list of transitions that weren't placed, with its reasons and its order, are compared with a model, on generated traces.
+- A gap's START, END and SECONDS, and the UNCOUNTED columns. The gaps' rows and each vCPU's UNCOUNTED are compared with the model too.
+- When `--write-off` is suggested, and that a gap's size costs nothing.
 - Which failures give the exit codes 2 and 3.
 - The runners and the accountant together. A simulation checks the windows at every step, and that some sequential order of the runners' reports explains the final ledger.
