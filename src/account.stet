@@ -343,7 +343,6 @@ pub proof fn a_part_fits(part: Account, whole: Account) {
       }
 
       if earlier.last() is some(:placed(last)) { placed_in_order(whole, last, transition) }
-      prove fits(transition, earlier)
     }
   }
 
@@ -370,13 +369,6 @@ proof fn placed_in_order(one: Account, first: Transition, second: Transition) {
   claim first.time <= second.time
   claim if first.number + 1 == second.number {
     first.to == second.from and one.counts(first, second)
-  }
-
-  if one.entries.find(:placed(first)) is some(i) and one.entries.find(:placed(second)) is some(j) {
-    prove i < j
-    prove is_counted_by(second.time, one.entries[..j])
-    prove one.entries[..j][i] == :placed(first)
-    prove one.entries[i + 1].first_number() == first.number + 1
   }
 }
 

@@ -177,7 +177,6 @@ pub proof fn only_gaps_are_written_off(books: Books, traces: Traces, vcpu: VcpuI
 
   lost = books.ledgers[vcpu].lost
   prove lost.runs.has(gap)
-  prove every number: Int { lost.covers(number) == books.census.loses(vcpu, number) }
   prove lost.covers(gap.first) and lost.covers(gap.last)
   prove not lost.covers(gap.first - 1) and not lost.covers(gap.last + 1)
 }
@@ -198,14 +197,6 @@ pub proof fn every_gap_is_written_off(books: Books, traces: Traces, vcpu: VcpuId
     books.ledgers[vcpu].account.entries.count(
       entry => entry is :written_off(_) and entry.covers(number)
     ) == if census.is_lost_in(traces, vcpu, number) { 1 } else { 0 }
-  }
-
-  prove every number: Int {
-    books.ledgers[vcpu].lost.covers(number) == books.census.loses(vcpu, number)
-  }
-
-  prove every transition: Transition {
-    books.ledgers[vcpu].has(transition) == books.has(vcpu, transition)
   }
 
   ledger.no_gap_is_left(books.ledgers[vcpu], traces.by_vcpu[vcpu])

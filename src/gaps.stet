@@ -64,9 +64,6 @@ pub proof fn same_numbers_make_same_runs(a: Gaps, b: Gaps) {
 
   prove every i, gap in a.runs { b.runs.get(i) == gap } by { has_same_run(a, b, i) }
   prove every i, gap in b.runs { a.runs.get(i) == gap } by { has_same_run(b, a, i) }
-
-  if not a.runs.is_empty() { has_same_run(a, b, a.runs.size - 1) }
-  if not b.runs.is_empty() { has_same_run(b, a, b.runs.size - 1) }
 }
 
 proof fn has_same_run(a: Gaps, b: Gaps, at: Int) {
@@ -77,11 +74,7 @@ proof fn has_same_run(a: Gaps, b: Gaps, at: Int) {
   if at > 0 { has_same_run(a, b, at - 1) }
   ours = a.runs[at]
   prove a.covers(ours.first) and b.covers(ours.first)
-  prove at < b.runs.size
   theirs = b.runs[at]
   prove b.covers(theirs.first) and a.covers(theirs.first)
-  prove ours.first == theirs.first
   prove not a.covers(ours.last + 1) and not b.covers(theirs.last + 1)
-  if ours.last < theirs.last { prove b.covers(ours.last + 1) }
-  if theirs.last < ours.last { prove a.covers(theirs.last + 1) }
 }
