@@ -60,7 +60,7 @@ So **separate captures of one vCPU need separate runs,** since each is numbered 
 
 Times are believed. If one is far ahead, or a vCPU's first is far too early, the replay waits for it, and the jump can be counted like any other interval.
 
-The lines may be in any order, and in any of the files. The traces are kept in memory: ten million transitions take about 800 MB. Those that can't be placed take more, about 600 MB a million.
+The lines may be in any order, and in any of the files. The traces are kept in memory: ten million transitions take about 800 MB. Those that can't be placed take more, about 600 MB a million, and so do gaps that are written off.
 
 ## Lost lines
 
