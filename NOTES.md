@@ -1,7 +1,7 @@
 # Notes
 
 ## Open questions
-None.
+1. Should `--guest` hide other guests' unplaced transitions and gaps for good? Its ticket gives every table rows for the chosen guest alone, but doesn't name rule 5, that each unplaced transition is reported with its reason, or rule 11, that the final report lists every gap. Those rules are kept. So a final or stopped report lists every guest's unplaced transitions, and a final one lists every guest's gaps. If the last line's counts are enough for other guests, both rules need that exception.
 
 ## Rules that must always hold
 1. Recording the same transition twice changes nothing.
@@ -15,6 +15,8 @@ None.
 9. Losing lines never makes up time. If any lines are taken out of traces in which every transition is placed, then with `--write-off` all the rest are placed, and every interval that's counted was counted before, in the same state.
 10. In every report with `--write-off`, a vCPU's steal, running, halted and uncounted time add up to exactly the time from its first placed transition to its last.
 11. Only lost numbers are written off, and the final report with `--write-off` lists each in exactly one gap, whatever the seed, the hiccups, the speed and the order of the lines. A vCPU's number is lost if no trace gives it, but one gives that vCPU a higher number.
+12. Choosing a guest changes none of its figures. In the final report, its rows per vCPU, per guest and per window say just what they'd say without `--guest`.
+13. No steal interval of the chosen guest is left out of the longest in favor of a shorter one.
 
 ## Other rules
 - A malformed line stops the command before the replay, and is named by file and line.
@@ -28,6 +30,8 @@ None.
 - With `--write-off`, a gap's turn comes as soon as the number before it has had its own, whether or not anything after it has arrived. So a report so far can show the state as unknown, and list the gap with no END.
 - A report so far, or a stopped one, lists and counts just the gaps that have had their turn, of vCPUs with a transition that has arrived.
 - A guest doesn't move between hosts. Guests of one name on two hosts are two guests.
+- A report so far, or a stopped one, has no rows for the chosen guest until one of its transitions has arrived.
+- With `--guest`, each column is as wide as its heading and the rows that are shown need.
 - After a report so far, the next one waits for as long as that one took to make, so the replay gets at least half of the time. Requests that come meanwhile are answered together.
 - A report so far, or one that's printed when the replay is stopped, lists only the transitions that have arrived, even of those with a shared number. The others are just counted, as still to arrive.
 - If a report so far is still waiting for its reader 5 s after Ctrl-C or SIGTERM, the command ends there, with that report cut short and no other.
