@@ -24,9 +24,10 @@ data Options {
   window: Window = 1s,         // the length of a window
   show_windows: Bool,          // also list each vCPU's windows
   write_off: Bool,             // count what follows lost lines, and list the gaps
+  guest: cli.AnyText?,         // report on just the guests with this name
 }
 
-Options is cli.Cli { traces as "TRACE" }
+Options is cli.Cli { traces as "TRACE", guest as "--guest NAME" }
 
 type TraceFiles = List<cli.File> where it.size > 0, "needs at least one file"
 
@@ -125,9 +126,10 @@ fn run(options: Options, asks: SignalQueue) -> u8 {
 
   pace = Pace { speed: options.speed, hiccups: options.hiccups, seed: options.seed }
   traces = read_traces(options.traces)
+  guest = options.guest?.text()
   var books = Books.new(options.window.micros(), Census.of(traces, options.write_off))
   runners = runner.plan(traces, pace)
-  layout = Layout { longest: options.longest, has_windows: options.show_windows }
+  layout = Layout { longest: options.longest, has_windows: options.show_windows, guest }
   (_, stopped_by) =
     sockets.until_signal([:int, :term], 5s, () => { replay(runners, edit books, layout, asks) })
 

@@ -6,7 +6,12 @@ import ./ledger { Ledger }
 import ./timeline { Totals, Window }
 import ./transition { Micros, Transition, VcpuId }
 
-pub data Layout { longest: Size, has_windows: Bool = false, is_final: Bool = false }
+pub data Layout {
+  longest: Size,
+  has_windows: Bool = false,
+  guest: Text? = none,  // The name of the guests to report on, if that isn't all of them.
+  is_final: Bool = false,
+}
 
 pub fn render(books: Books, layout: Layout) -> Text {
   // Whatever the layout, it lists the transitions that aren't placed, and ends with the counts.
@@ -24,9 +29,13 @@ pub fn render(books: Books, layout: Layout) -> Text {
   }
 
   vcpus = books.ledgers.keys().sorted()
-  var sections: List<Text> = [vcpu_section(books, vcpus), guest_section(books, vcpus)]
-  if layout.has_windows { sections.push(window_section(books, vcpus)) }
-  if layout.longest > 0 { sections.push(longest_section(books, vcpus, layout.longest)) }
+  chosen = vcpus.filter(vcpu => layout.guest is none or layout.guest == vcpu.guest)
+  var sections: List<Text> = [vcpu_section(books, chosen), guest_section(books, chosen)]
+  if layout.has_windows { sections.push(window_section(books, chosen)) }
+  if layout.longest > 0 {
+    sections.push(longest_section(books, chosen, layout.longest))
+  }
+
   if books.census.writes_off { sections.push(gap_section(books, vcpus)) }
   sections.push(unplaced_section(books, vcpus))
   sections.push(tally(books, layout.is_final))

@@ -1,0 +1,217 @@
+// Runs the real main with --guest.
+import server/scenarios { CommandResult }
+import ./helpers { run_on }
+
+const ash = """
+  100.0 ash database 0 1 halted runnable
+  112.5 ash database 0 2 runnable running
+  113.0 ash database 0 3 running runnable
+  116.0 ash database 0 4 runnable running
+  100.0 ash web 0 1 halted runnable
+  100.25 ash web 0 2 runnable running
+  101.0 ash web 0 3 running runnable
+  101.5 ash web 0 4 runnable running
+  102.0 ash web 0 5 running halted
+  100.5 ash web 1 1 halted runnable
+  101.0 ash web 1 2 runnable running
+  101.25 ash web 1 3 running halted
+  """
+
+const elm = """
+  7.0 elm web 0 1 halted runnable
+  7.75 elm web 0 2 runnable running
+  8.0 elm web 0 3 running halted
+  7.0 elm web2 0 1 halted runnable
+  9.0 elm web2 0 2 runnable running
+  7.0 elm Web 0 1 halted runnable
+  10.0 elm Web 0 2 runnable running
+  """
+
+const idle = """
+  100.0 ash idle 0 1 runnable running
+  100.5 ash idle 0 2 running halted
+  100.5 ash idle 0 2 running halted
+  """
+
+const mail = """
+  100.0 ash mail 0 1 halted runnable
+  100.5 ash mail 0 2 runnable running
+  101.0 ash mail 0 3 halted runnable
+  102.0 ash mail 0 5 running halted
+  102.5 ash mail 0 6 halted runnable
+  102.75 ash mail 0 7 runnable running
+  """
+
+const files: [(Str, [u8])] = [("ash", ash), ("elm", elm), ("idle", idle), ("mail", mail)]
+
+const suggestion = "steal-ledger: some transitions are held for lost lines; try --write-off\n"
+
+fn run(arguments: Str) -> CommandResult { run_on(files, "--speed 100000 --hiccups 0 {arguments}") }
+
+test "the longest intervals are the guest's, however long its neighbor's are" with scenarios {
+  expect run("--guest web --longest 2 ash") == CommandResult {
+    stdout: """
+      == Final ==
+      Seconds per vCPU
+      HOST  GUEST  VCPU     STEAL   RUNNING    HALTED  STEAL%  LAST STATE
+      ash   web       0  0.750000  1.250000  0.000000    37.5  halted since 102.000000
+      ash   web       1  0.500000  0.250000  0.000000    66.7  halted since 101.250000
+
+      Seconds per guest
+      HOST  GUEST  VCPUS     STEAL   RUNNING    HALTED  STEAL%
+      ash   web        2  1.250000  1.500000  0.000000    45.5
+
+      Longest steal intervals
+      HOST  GUEST  VCPU       START         END     STEAL
+      ash   web       0  101.000000  101.500000  0.500000
+      ash   web       1  100.500000  101.000000  0.500000
+
+      Transitions that couldn't be placed: none
+
+      12 placed, 0 not placed, 0 repeats ignored
+
+      """,
+  }
+}
+
+test "the whole name is matched exactly, on every host" with scenarios {
+  expect run("--guest web --longest 3 ash elm") == CommandResult {
+    stdout: """
+      == Final ==
+      Seconds per vCPU
+      HOST  GUEST  VCPU     STEAL   RUNNING    HALTED  STEAL%  LAST STATE
+      ash   web       0  0.750000  1.250000  0.000000    37.5  halted since 102.000000
+      ash   web       1  0.500000  0.250000  0.000000    66.7  halted since 101.250000
+      elm   web       0  0.750000  0.250000  0.000000    75.0  halted since 8.000000
+
+      Seconds per guest
+      HOST  GUEST  VCPUS     STEAL   RUNNING    HALTED  STEAL%
+      ash   web        2  1.250000  1.500000  0.000000    45.5
+      elm   web        1  0.750000  0.250000  0.000000    75.0
+
+      Longest steal intervals
+      HOST  GUEST  VCPU       START         END     STEAL
+      elm   web       0    7.000000    7.750000  0.750000
+      ash   web       0  101.000000  101.500000  0.500000
+      ash   web       1  100.500000  101.000000  0.500000
+
+      Transitions that couldn't be placed: none
+
+      19 placed, 0 not placed, 0 repeats ignored
+
+      """,
+  }
+}
+
+test "the windows are the guest's too" with scenarios {
+  expect run("--guest web --show-windows --longest 0 ash") == CommandResult {
+    stdout: """
+      == Final ==
+      Seconds per vCPU
+      HOST  GUEST  VCPU     STEAL   RUNNING    HALTED  STEAL%  LAST STATE
+      ash   web       0  0.750000  1.250000  0.000000    37.5  halted since 102.000000
+      ash   web       1  0.500000  0.250000  0.000000    66.7  halted since 101.250000
+
+      Seconds per guest
+      HOST  GUEST  VCPUS     STEAL   RUNNING    HALTED  STEAL%
+      ash   web        2  1.250000  1.500000  0.000000    45.5
+
+      Seconds per window
+      HOST  GUEST  VCPU       START         END     STEAL   RUNNING    HALTED  STEAL%  WINDOW
+      ash   web       0  100.000000  101.000000  0.250000  0.750000  0.000000    25.0  closed
+      ash   web       0  101.000000  102.000000  0.500000  0.500000  0.000000    50.0  closed
+      ash   web       1  100.500000  101.000000  0.500000  0.000000  0.000000   100.0  closed
+      ash   web       1  101.000000  101.250000  0.000000  0.250000  0.000000     0.0  open
+
+      Transitions that couldn't be placed: none
+
+      12 placed, 0 not placed, 0 repeats ignored
+
+      """,
+  }
+}
+
+test "a table that's left with no rows says none" with scenarios {
+  expect run("--guest idle ash idle") == CommandResult {
+    stdout: """
+      == Final ==
+      Seconds per vCPU
+      HOST  GUEST  VCPU     STEAL   RUNNING    HALTED  STEAL%  LAST STATE
+      ash   idle      0  0.000000  0.500000  0.000000     0.0  halted since 100.500000
+
+      Seconds per guest
+      HOST  GUEST  VCPUS     STEAL   RUNNING    HALTED  STEAL%
+      ash   idle       1  0.000000  0.500000  0.000000     0.0
+
+      Longest steal intervals: none
+
+      Transitions that couldn't be placed: none
+
+      14 placed, 0 not placed, 1 repeat ignored
+
+      """,
+  }
+}
+
+test "the guest's unplaced transitions are listed" with scenarios {
+  expect run("--guest mail ash mail") == CommandResult {
+    exit_code: 1,
+    stdout: """
+      == Final ==
+      Seconds per vCPU
+      HOST  GUEST  VCPU     STEAL   RUNNING    HALTED  STEAL%  LAST STATE
+      ash   mail      0  0.500000  0.000000  0.000000   100.0  unknown
+
+      Seconds per guest
+      HOST  GUEST  VCPUS     STEAL   RUNNING    HALTED  STEAL%
+      ash   mail       1  0.500000  0.000000  0.000000   100.0
+
+      Longest steal intervals
+      HOST  GUEST  VCPU       START         END     STEAL
+      ash   mail      0  100.000000  100.500000  0.500000
+
+      Transitions that couldn't be placed
+      HOST  GUEST  VCPU  NUMBER        TIME  FROM      TO        WHY
+      ash   mail      0       3  101.000000  halted    runnable  the vCPU was running
+      ash   mail      0       5  102.000000  running   halted    held: number 4 hasn't arrived
+      ash   mail      0       6  102.500000  halted    runnable  held: number 4 hasn't arrived
+      ash   mail      0       7  102.750000  runnable  running   held: number 4 hasn't arrived
+
+      14 placed, 4 not placed, 0 repeats ignored
+
+      """,
+    stderr: suggestion,
+  }
+}
+
+test "the guest's gaps are written off and listed" with scenarios {
+  expect run("--guest mail --write-off ash mail") == CommandResult {
+    exit_code: 1,
+    stdout: """
+      == Final ==
+      Seconds per vCPU
+      HOST  GUEST  VCPU     STEAL   RUNNING    HALTED  UNCOUNTED  STEAL%  LAST STATE
+      ash   mail      0  0.750000  0.000000  0.500000   1.500000    60.0  running since 102.750000
+
+      Seconds per guest
+      HOST  GUEST  VCPUS     STEAL   RUNNING    HALTED  UNCOUNTED  STEAL%
+      ash   mail       1  0.750000  0.000000  0.500000   1.500000    60.0
+
+      Longest steal intervals
+      HOST  GUEST  VCPU       START         END     STEAL
+      ash   mail      0  100.000000  100.500000  0.500000
+      ash   mail      0  102.500000  102.750000  0.250000
+
+      Gaps written off
+      HOST  GUEST  VCPU  FIRST  LAST       START         END   SECONDS
+      ash   mail      0      4     4  100.500000  102.000000  1.500000
+
+      Transitions that couldn't be placed
+      HOST  GUEST  VCPU  NUMBER        TIME  FROM    TO        WHY
+      ash   mail      0       3  101.000000  halted  runnable  the vCPU was running
+
+      17 placed, 1 not placed, 0 repeats ignored, 1 gap written off
+
+      """,
+  }
+}
