@@ -35,7 +35,7 @@ type Window = Duration where 1us <= it <= 100_000_000_000s, "must be from 1us to
 
 const ask_signals: List<SignalKind> = [:usr1, :quit]
 
-type Failure = bad_trace(Text) | output_lost(Text)
+type Failure = bad_trace(Text) | unknown_guest(Text) | output_lost(Text)
 
 // Every report, so far or final, has windows of the length that the command line gave, and writes
 // gaps off only if it said to.
@@ -127,6 +127,8 @@ fn run(options: Options, asks: SignalQueue) -> u8 {
   pace = Pace { speed: options.speed, hiccups: options.hiccups, seed: options.seed }
   traces = read_traces(options.traces)
   guest = options.guest?.text()
+  if guest is some(name) and not traces.has_guest(name) { fail Failure.unknown_guest(name) }
+
   var books = Books.new(options.window.micros(), Census.of(traces, options.write_off))
   runners = runner.plan(traces, pace)
   layout = Layout { longest: options.longest, has_windows: options.show_windows, guest }
@@ -161,6 +163,7 @@ fn main() -> u8 {
   sockets.receive_signals(ask_signals, asks => run(options, asks)) catch failure {
     match failure {
       :bad_trace(message) => report_error(2, message)
+      :unknown_guest(name) => report_error(2, "no trace has a guest named \"{name}\"")
       :output_lost(message) => report_error(3, message)
     }
   }

@@ -1,6 +1,7 @@
 // Runs the real main with --guest.
-import server/scenarios { CommandResult }
+import server/scenarios { CommandResult, start_command }
 import ./helpers { run_on }
+import ./main
 
 const ash = """
   100.0 ash database 0 1 halted runnable
@@ -214,4 +215,26 @@ test "the guest's gaps are written off and listed" with scenarios {
 
       """,
   }
+}
+
+test "a name that no trace gives a guest is refused" with scenarios {
+  name = each("data", "WEB", "web2", "ash", "")
+  expect run("--guest={name} ash") == CommandResult {
+    exit_code: 2,
+    stderr: "steal-ledger: no trace has a guest named \"{name}\"\n",
+  }
+}
+
+test "it's refused before the replay begins" with scenarios {
+  scenarios.run(main.main, autostart: false, files: files, () => {
+    expect start_command("--guest data ash").wait_for_exit(500ms) == 2
+  })
+}
+
+test "any name that a trace can give may be chosen" with scenarios {
+  name = each("-h", "café", "a=b", "w*")
+  trace = "0 ash {name} 0 1 halted runnable\n0 ash web 0 1 halted runnable"
+  outcome = run_on([("trace", trace)], "--guest {name} trace")
+  expect outcome.exit_code == 0
+  expect outcome.stdout.contains("\nash   {name} ") and not outcome.stdout.contains("web")
 }

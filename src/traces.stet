@@ -26,6 +26,8 @@ pub fn Traces.add_line(edit self, line: [u8]) {
   @by_vcpu.get_or_insert(vcpu, []).push(transition)
 }
 
+pub fn Traces.has_guest(self, name: Str) -> Bool { @by_vcpu.any((vcpu, _) => vcpu.guest == name) }
+
 fn parse_line(line: Str) -> (VcpuId, Transition) {
   [time, host, guest, index, number, from, to] = line.words().list() else fail Problem.field_count
   vcpu = VcpuId {
