@@ -9,7 +9,7 @@ import server/mailbox
 import ./accountant { Accountant }
 import ./books { Books }
 import ./census { Census }
-import ./report { Layout }
+import ./report { Layout, Stage }
 import ./runner { HiccupPercent, Pace, Runner, Speed }
 import ./traces { Traces }
 
@@ -137,7 +137,8 @@ fn run(options: Options, asks: SignalQueue) -> u8 {
 
   is_final = stopped_by is none
   heading = if is_final { "Final" } else { "Stopped early" }
-  print_report("== {heading} ==\n{report.render(books, Layout { ..layout, is_final })}")
+  stage: Stage = if is_final { :final } else { :stopped }
+  print_report("== {heading} ==\n{report.render(books, Layout { ..layout, stage })}")
   if stopped_by is some(signal) { Signals.exit_with_signal(signal) }
   if is_final and not options.write_off and books.holds_any() {
     io.print_error("steal-ledger: some transitions are held for lost lines; try --write-off")

@@ -1,4 +1,5 @@
 // Runs the real main with --guest.
+import unix { SignalKind }
 import server/scenarios { CommandResult, start_command }
 import ./helpers { run_on }
 import ./main
@@ -237,4 +238,116 @@ test "any name that a trace can give may be chosen" with scenarios {
   outcome = run_on([("trace", trace)], "--guest {name} trace")
   expect outcome.exit_code == 0
   expect outcome.stdout.contains("\nash   {name} ") and not outcome.stdout.contains("web")
+}
+
+test "the final report hides no other guest's unplaced transitions" with scenarios {
+  outcome = run("--guest web --longest 0 ash mail")
+  expect outcome.exit_code == 1 and outcome.stderr == suggestion
+  expect outcome.stdout.ends_with("""
+    Seconds per guest
+    HOST  GUEST  VCPUS     STEAL   RUNNING    HALTED  STEAL%
+    ash   web        2  1.250000  1.500000  0.000000    45.5
+
+    Transitions that couldn't be placed
+    HOST  GUEST  VCPU  NUMBER        TIME  FROM      TO        WHY
+    ash   mail      0       3  101.000000  halted    runnable  the vCPU was running
+    ash   mail      0       5  102.000000  running   halted    held: number 4 hasn't arrived
+    ash   mail      0       6  102.500000  halted    runnable  held: number 4 hasn't arrived
+    ash   mail      0       7  102.750000  runnable  running   held: number 4 hasn't arrived
+
+    14 placed, 4 not placed, 0 repeats ignored
+
+    """)
+}
+
+test "nor does it hide their gaps" with scenarios {
+  expect run("--guest web --write-off ash mail").stdout.contains("""
+    Gaps written off
+    HOST  GUEST  VCPU  FIRST  LAST       START         END   SECONDS
+    ash   mail      0      4     4  100.500000  102.000000  1.500000
+
+    """)
+}
+
+// Returns what's printed in answer to a signal, 5 s into a replay in which mail has ended.
+fn report_after(signal: SignalKind, arguments: Str) -> Text {
+  late: [(Str, [u8])] = [("late", "110 ash late 0 1 halted runnable")]
+  var output = ""
+  scenarios.run(main.main, autostart: false, files: files + late, () => {
+    process = start_command("--hiccups 0 --write-off --longest 1 {arguments} ash mail late")
+    scenarios.wait(5s)
+    process.signal(signal)
+    scenarios.wait(1s)
+    output = process.stdout()
+    expect process.wait_for_exit(1m) == if signal == :usr1 { 1 } else { 143 }
+  })
+
+  output
+}
+
+const web_after_5s = """
+  Seconds per vCPU
+  HOST  GUEST  VCPU     STEAL   RUNNING    HALTED  UNCOUNTED  STEAL%  LAST STATE
+  ash   web       0  0.750000  1.250000  0.000000   0.000000    37.5  halted since 102.000000
+  ash   web       1  0.500000  0.250000  0.000000   0.000000    66.7  halted since 101.250000
+
+  Seconds per guest
+  HOST  GUEST  VCPUS     STEAL   RUNNING    HALTED  UNCOUNTED  STEAL%
+  ash   web        2  1.250000  1.500000  0.000000   0.000000    45.5
+
+  Longest steal intervals
+  HOST  GUEST  VCPU       START         END     STEAL
+  ash   web       0  101.000000  101.500000  0.500000
+
+  Gaps written off: none
+  """
+
+const counts_after_5s =
+  "14 placed, 1 not placed, 0 repeats ignored, 1 gap written off, 4 still to arrive"
+
+test "every table of a report so far is the guest's alone" with scenarios {
+  expect report_after(:usr1, "--guest web") == """
+    == So far ==
+    {web_after_5s}
+
+    Transitions that couldn't be placed: none
+
+    {counts_after_5s}
+
+
+    """
+}
+
+test "a stopped report also has the others' unplaced transitions, since no report follows it"
+    with scenarios {
+  expect report_after(:term, "--guest web") == """
+    == Stopped early ==
+    {web_after_5s}
+
+    Transitions that couldn't be placed
+    HOST  GUEST  VCPU  NUMBER        TIME  FROM    TO        WHY
+    ash   mail      0       3  101.000000  halted  runnable  the vCPU was running
+
+    {counts_after_5s}
+
+    """
+}
+
+test "a guest has no rows until one of its transitions has arrived" with scenarios {
+  expect report_after(:usr1, "--guest late") == """
+    == So far ==
+    Seconds per vCPU: none
+
+    Seconds per guest: none
+
+    Longest steal intervals: none
+
+    Gaps written off: none
+
+    Transitions that couldn't be placed: none
+
+    {counts_after_5s}
+
+
+    """
 }

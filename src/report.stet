@@ -6,16 +6,18 @@ import ./ledger { Ledger }
 import ./timeline { Totals, Window }
 import ./transition { Micros, Transition, VcpuId }
 
+pub type Stage = so_far | stopped | final
+
 pub data Layout {
   longest: Size,
   has_windows: Bool = false,
   guest: Text? = none,  // The name of the guests to report on, if that isn't all of them.
-  is_final: Bool = false,
+  stage: Stage = :so_far,
 }
 
 pub fn render(books: Books, layout: Layout) -> Text {
   // Whatever the layout, it lists the transitions that aren't placed, and ends with the counts.
-  claim result.ends_with(tally(books, layout.is_final))
+  claim result.ends_with(tally(books, layout.stage == :final))
   claim any unplaced_section(listed, _) returned table {
     identical(listed, books) and result.contains(table)
   }
@@ -36,9 +38,14 @@ pub fn render(books: Books, layout: Layout) -> Text {
     sections.push(longest_section(books, chosen, layout.longest))
   }
 
-  if books.census.writes_off { sections.push(gap_section(books, vcpus)) }
-  sections.push(unplaced_section(books, vcpus))
-  sections.push(tally(books, layout.is_final))
+  // Whichever guest is chosen, the final report has to list every gap, and a run's last report
+  // every transition that isn't placed. Those are rules 11 and 5 in NOTES.md.
+  if books.census.writes_off {
+    sections.push(gap_section(books, if layout.stage == :final { vcpus } else { chosen }))
+  }
+
+  sections.push(unplaced_section(books, if layout.stage == :so_far { chosen } else { vcpus }))
+  sections.push(tally(books, layout.stage == :final))
   joined(sections)
 }
 

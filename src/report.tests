@@ -25,7 +25,7 @@ test "vCPUs are sorted and added up by guest, and the longest intervals come fir
     4 ash web 2 5 runnable running
     9 ash db 0 1 running halted
     """)
-  expect render(books, Layout { longest: 3, is_final: true }) == """
+  expect render(books, Layout { longest: 3, stage: :final }) == """
     Seconds per vCPU
     HOST  GUEST  VCPU     STEAL   RUNNING    HALTED  STEAL%  LAST STATE
     ash   db        0  0.000000  0.000000  0.000000       -  halted since 9.000000
@@ -88,7 +88,7 @@ test "each transition that isn't placed is listed once, with the reason" {
     1.5 ash web 1 1 halted runnable
     1 ash web 1 1 halted runnable
     """)
-  text = render(books, Layout { longest: 1, is_final: true })
+  text = render(books, Layout { longest: 1, stage: :final })
   expect text.contains("0  0.000000  0.000000  0.000000       -  unknown\n")
   expect text.ends_with("""
     Longest steal intervals: none
