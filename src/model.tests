@@ -69,9 +69,10 @@ fn times(seconds: [State]) -> Text {
     .join(" ")
 }
 
-fn longest_waits(scheduler: Scheduler) -> List<Text> {
+fn longest_waits(scheduler: Scheduler, cpus: [Cpu] = Cpu.all) -> List<Text> {
   var waits = List<(Int, Text)>()
   for cpu, seconds in scheduler.seconds {
+    if not cpus.has(cpu) { continue }
     var start = 0
     for stretch in seconds.chunks_by(state => state) {
       end = start + stretch.size
@@ -363,11 +364,18 @@ fn totals(report: Str, writes_off: Bool = false) -> Map<Text, List<Int>> {
 }
 
 // Asks for a report after each pause, and returns them all, with the final one.
-fn reports_on(trace: [Text], pauses: [Few], seed: u8, writes_off: Bool = false) -> List<Text> {
+fn reports_on(
+  trace: [Text],
+  pauses: [Few],
+  seed: u8,
+  writes_off: Bool = false,
+  more_options: Str = "",
+) -> List<Text> {
   var output = ""
   scenarios.run(main.main, autostart: false, files: [("trace", trace.join("\n"))], () => {
-    process =
-      start_command("--hiccups 70 --seed {seed} --longest 1000000 {option(writes_off)}trace")
+    process = start_command(
+      "--hiccups 70 --seed {seed} --longest 1000000 {more_options}{option(writes_off)}trace"
+    )
     for pause in pauses {
       if process.wait_for_exit(pause * 1s + 30ms) is not none { break }
       process.signal(:usr1)
@@ -438,6 +446,60 @@ test "in every report that writes gaps off, the times span the transitions place
 
       next = totals(reports.get(i + 1) else continue, writes_off: true)
       expect every column in 0..4 { times_shown[column] <= next[vcpu][column] }
+    }
+  }
+}
+
+type GuestName = db | web
+
+fn is_named(row: Str, guest: GuestName) -> Bool { row.words().get(1) == guest.name }
+
+test "a guest's longest intervals agree with a count of each second" (
+  steps: List<(Cpu, Few, Bool)>,
+  guest: GuestName,
+  seed: u8,
+) with scenarios {
+  scheduler = schedule(steps)
+  outcome = run_on(
+    [("trace", scheduler.lines.join("\n"))],
+    "--guest {guest.name} --speed 100 --hiccups 50 --seed {seed} --longest 3 trace",
+  )
+  cpus = scheduler.seconds.keys().filter(cpu => is_named(cpu.guest, guest))
+  expect outcome.exit_code == if cpus.is_empty() { 2 } else { 0 }
+  expect rows(outcome.stdout, "Longest steal intervals", 6) == longest_waits(scheduler, cpus)
+}
+
+test "choosing a guest changes none of its rows, in any report, and none of the counts" (
+  steps: List<(Cpu, Few, Bool)>,
+  rivals: List<Rival>,
+  lost: List<u8>,
+  writes_off: Bool,
+  guest: GuestName,
+  pauses: List<Few>,
+  seed: u8,
+) with scenarios {
+  disputed = with_rivals(schedule(steps).lines, rivals.first_items(steps.size / 3 + 1))
+
+  // The last line makes sure that some host has such a guest.
+  trace = losing(disputed, lost.first_items(disputed.size / 2))
+    + ["0 oak {guest.name} 0 1 halted running"]
+  wholes = reports_on(trace, pauses, seed, writes_off, "--show-windows ")
+  parts = reports_on(trace, pauses, seed, writes_off, "--show-windows --guest {guest.name} ")
+  expect parts.size == wholes.size
+
+  figures = [
+    "Seconds per vCPU",
+    "Seconds per guest",
+    "Seconds per window",
+    "Longest steal intervals",
+  ]
+  damage = ["Gaps written off", "Transitions that couldn't be placed"]
+  for i, whole in wholes {
+    expect parts[i].trim().lines().last() == whole.trim().lines().last()
+    for title in figures[..] + damage {
+      has_everyone = whole.starts_with("Final") and damage.has(title)
+      expect rows(parts[i], title, 99)
+        == rows(whole, title, 99).filter(row => has_everyone or is_named(row, guest))
     }
   }
 }
