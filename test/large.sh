@@ -20,6 +20,16 @@ expect_count 10000 ' [0-3]  0\.050000  0\.049000  0\.000000    50\.5  running si
 expect_count 2500 ' 4  0\.200000  0\.196000  0\.000000    50\.5$'
 expect_count 1 '^1000000 placed, 0 not placed, [0-9]+ repeats ignored$'
 
+# Each host has a guest7, with four vCPUs.
+"$PROGRAM" --hiccups 30 --guest guest7 --show-windows --window 2ms --longest 1000000 trace? > out
+
+expect_count 40 ' guest7 .* running since 0\.100000$'
+expect_count 10 ' guest7 +4  0\.200000  0\.196000  0\.000000    50\.5$'
+expect_count 2000 ' guest7 .* closed$'
+expect_count 2000 ' guest7 .*  0\.001000$'
+expect_count 4050 '^host'
+expect_count 1 '^1000000 placed, 0 not placed, [0-9]+ repeats ignored$'
+
 # Two captures of one vCPU share 200,000 numbers, and the second goes on for 100 more.
 capture() {
   awk -v start="$1" -v count="$2" 'BEGIN {
