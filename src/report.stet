@@ -18,20 +18,28 @@ pub data Layout {
 pub fn render(books: Books, layout: Layout) -> Text {
   // Whatever the layout, it lists the transitions that aren't placed, and ends with the counts.
   claim result.ends_with(tally(books, layout.stage == :final))
-  claim any unplaced_section(listed, _) returned table {
-    identical(listed, books) and result.contains(table)
+  claim any unplaced_section(listed, shown) returned table {
+    identical(listed, books)
+      and are_of(shown, books, if layout.stage == :so_far { layout.guest } else { none })
+      and result.contains(table)
   }
 
-  claim layout.longest == 0 or any longest_section(listed, _, count) returned table {
-    identical(listed, books) and count == layout.longest and result.contains(table)
+  claim layout.longest == 0 or any longest_section(listed, shown, count) returned table {
+    identical(listed, books)
+      and are_of(shown, books, layout.guest)
+      and count == layout.longest
+      and result.contains(table)
   }
 
-  claim not books.census.writes_off or any gap_section(listed, _) returned table {
-    identical(listed, books) and result.contains(table)
+  claim not books.census.writes_off or any gap_section(listed, shown) returned table {
+    identical(listed, books)
+      and are_of(shown, books, if layout.stage == :final { none } else { layout.guest })
+      and result.contains(table)
   }
 
   vcpus = books.ledgers.keys().sorted()
-  chosen = vcpus.filter(vcpu => layout.guest is none or layout.guest == vcpu.guest)
+  proof permutation_distinct(vcpus, books.ledgers.keys(), vcpu => vcpu)
+  chosen = of_guest(vcpus, layout.guest)
   var sections: List<Text> = [vcpu_section(books, chosen), guest_section(books, chosen)]
   if layout.has_windows { sections.push(window_section(books, chosen)) }
   if layout.longest > 0 {
@@ -47,6 +55,30 @@ pub fn render(books: Books, layout: Layout) -> Text {
   sections.push(unplaced_section(books, if layout.stage == :so_far { chosen } else { vcpus }))
   sections.push(tally(books, layout.stage == :final))
   joined(sections)
+}
+
+// Keeps them all if there's no name.
+fn of_guest(vcpus: [VcpuId], guest: Text?) -> List<VcpuId> {
+  proved require vcpus.all_distinct(vcpu => vcpu)
+  claim result.all_distinct(vcpu => vcpu)
+  claim every vcpu: VcpuId {
+    result.has(vcpu) == (vcpus.has(vcpu) and (guest else vcpu.guest) == vcpu.guest)
+  }
+
+  vcpus.filter(vcpu => guest is none or guest == vcpu.guest)
+}
+
+// True if each has a ledger, and none is there twice.
+spec fn are_known(vcpus: [VcpuId], books: Books) -> Bool {
+  vcpus.all_distinct(vcpu => vcpu) and every vcpu in vcpus { books.ledgers.has(vcpu) }
+}
+
+// True if they're just the vCPUs with a ledger whose guest has this name, on whatever host. With no
+// name, that's all that have a ledger.
+spec fn are_of(vcpus: [VcpuId], books: Books, guest: Text?) -> Bool {
+  every vcpu: VcpuId {
+    vcpus.has(vcpu) == (books.ledgers.has(vcpu) and (guest else vcpu.guest) == vcpu.guest)
+  }
 }
 
 fn joined(sections: [Text]) -> Text {
@@ -112,7 +144,7 @@ fn window_row(vcpu: VcpuId, window: Window, status: Str) -> List<Text> {
 }
 
 fn longest_section(books: Books, vcpus: [VcpuId], count: Size) -> Text {
-  proved require is_permutation(vcpus, books.ledgers.keys())
+  proved require are_known(vcpus, books)
   claim last section(_, _, rows) returned table
     and result == table
     and rows == longest(all_waits(books, vcpus), count).map(wait => wait_row(wait))
@@ -130,11 +162,12 @@ fn wait_row(wait: Wait) -> List<Text> {
   vcpu_cells(wait.vcpu) + [seconds(start), seconds(end), seconds(end - start)]
 }
 
-// Lists every vCPU's steal intervals, in order of vCPU and then of time.
+// Lists these vCPUs' steal intervals, in order of vCPU and then of time.
 fn all_waits(books: Books, vcpus: [VcpuId]) -> List<Wait> {
-  proved require is_permutation(vcpus, books.ledgers.keys())
+  proved require are_known(vcpus, books)
   claim every vcpu: VcpuId {
-    result.filter(wait => wait.vcpu == vcpu).map(wait => wait.interval) == books.waits(vcpu)
+    result.filter(wait => wait.vcpu == vcpu).map(wait => wait.interval)
+      == if vcpus.has(vcpu) { books.waits(vcpu) } else { [] }
   }
 
   var waits = List<Wait>()
@@ -146,10 +179,7 @@ fn all_waits(books: Books, vcpus: [VcpuId]) -> List<Wait> {
 
     intervals = books.ledgers[vcpu].account.steal_intervals()
     more = intervals.map(interval => Wait { vcpu, interval })
-    prove not vcpus[..at].has(vcpu) by {
-      permutation_distinct(vcpus, books.ledgers.keys(), id => id)
-    }
-
+    prove not vcpus[..at].has(vcpu)
     prove every owner: VcpuId {
       more.filter(wait => wait.vcpu == owner).map(wait => wait.interval)
         == if owner == vcpu { intervals } else { [] }
@@ -179,7 +209,7 @@ fn longest(take waits: List<Wait>, count: Size) -> List<Wait> {
 }
 
 fn gap_section(books: Books, vcpus: [VcpuId]) -> Text {
-  proved require is_permutation(vcpus, books.ledgers.keys())
+  proved require are_known(vcpus, books)
   claim last section(_, _, rows) returned table
     and result == table
     and rows == all_gaps(books, vcpus).map(item => gap_row(item))
@@ -195,12 +225,12 @@ fn gap_section(books: Books, vcpus: [VcpuId]) -> Text {
 
 data ListedGap { vcpu: read VcpuId, write_off: WriteOff }
 
-// Lists the gaps that have been written off, in order of vCPU and then of number.
+// Lists these vCPUs' gaps that have been written off, in order of vCPU and then of number.
 fn all_gaps(books: Books, vcpus: [VcpuId]) -> List<ListedGap> {
-  proved require is_permutation(vcpus, books.ledgers.keys())
+  proved require are_known(vcpus, books)
   claim every vcpu: VcpuId {
     result.filter(item => item.vcpu == vcpu).map(item => item.write_off.gap)
-      == books.gaps_written_off(vcpu)
+      == if vcpus.has(vcpu) { books.gaps_written_off(vcpu) } else { [] }
   }
 
   var items = List<ListedGap>()
@@ -212,10 +242,7 @@ fn all_gaps(books: Books, vcpus: [VcpuId]) -> List<ListedGap> {
 
     found = books.ledgers[vcpu].account.write_offs()
     more = found.map(write_off => ListedGap { vcpu, write_off })
-    prove not vcpus[..at].has(vcpu) by {
-      permutation_distinct(vcpus, books.ledgers.keys(), id => id)
-    }
-
+    prove not vcpus[..at].has(vcpu)
     prove every owner: VcpuId {
       more.filter(item => item.vcpu == owner).map(item => item.write_off.gap)
         == if owner == vcpu { found.map(one => one.gap) } else { [] }
@@ -236,7 +263,7 @@ fn gap_row(item: ListedGap) -> List<Text> {
 }
 
 fn unplaced_section(books: Books, vcpus: [VcpuId]) -> Text {
-  proved require is_permutation(vcpus, books.ledgers.keys())
+  proved require are_known(vcpus, books)
   claim last section(_, _, rows) returned table
     and result == table
     and rows == all_unplaced(books, vcpus).map(item => unplaced_row(item))
@@ -259,17 +286,19 @@ fn unplaced_row(item: Unplaced) -> List<Text> {
   vcpu_cells(item.vcpu) + ["{number}", seconds(time), from.name, to.name, item.why]
 }
 
-// Lists each transition that isn't placed exactly once, and no other.
+// Lists each of these vCPUs' transitions that isn't placed exactly once, and no other.
 fn all_unplaced(books: Books, vcpus: [VcpuId]) -> List<Unplaced> {
-  proved require is_permutation(vcpus, books.ledgers.keys())
+  proved require are_known(vcpus, books)
   claim every vcpu: VcpuId {
     every transition: Transition {
       result.count(item => item.vcpu == vcpu and item.transition == transition)
-        == if books.is_unplaced(vcpu, transition) { 1 } else { 0 }
+        == if vcpus.has(vcpu) and books.is_unplaced(vcpu, transition) { 1 } else { 0 }
     }
   }
 
-  claim result.size == books.ledgers.values().sum(one => one.unplaced_count())
+  claim if is_permutation(vcpus, books.ledgers.keys()) {
+    result.size == books.ledgers.values().sum(one => one.unplaced_count())
+  }
 
   var items = List<Unplaced>()
   for at, vcpu in vcpus {
@@ -296,10 +325,9 @@ fn all_unplaced(books: Books, vcpus: [VcpuId]) -> List<Unplaced> {
   }
 
   prove every vcpu: VcpuId {
-    vcpus.count_of(vcpu) == if books.ledgers.has(vcpu) { 1 } else { 0 }
+    vcpus.count_of(vcpu) == if vcpus.has(vcpu) { 1 } else { 0 }
   } by {
-    permutation_count_of(vcpus, books.ledgers.keys(), vcpu)
-    counts_once(books.ledgers.keys(), vcpu)
+    counts_once(vcpus, vcpu)
   }
 
   items
