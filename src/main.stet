@@ -115,13 +115,23 @@ fn print_report(text: Str) {
 
 // Returns the exit code.
 fn run(options: Options, asks: SignalQueue) -> u8 {
-  // The last report is of the books that the replay left, and the code says if all were placed.
+  // The last report is of the books that the replay left, for the guest that was chosen, and the
+  // code says if all were placed.
   claim if succeeds {
-    last report.render(reported, _) returned text
+    last report.render(reported, layout) returned text
+      and layout.stage == (if Signals.exit_with_signal called { :stopped } else { :final })
+      and layout.guest == options.guest?.text()
       and last print_report(printed) returned _
       and printed.ends_with(text)
       and any replay(_, replayed, _, _) returned _ { identical(replayed, reported) }
       and result == (if reported.are_all_placed() { 0 } else { 1 })
+  }
+
+  // There's no replay for a name that no trace gives a guest.
+  claim before runner.plan(traces, _) {
+    if options.guest is some(name) {
+      any vcpu, _ in traces.by_vcpu { vcpu.guest == name.text() }
+    }
   }
 
   pace = Pace { speed: options.speed, hiccups: options.hiccups, seed: options.seed }
