@@ -43,6 +43,7 @@ During the replay, Ctrl-\ or SIGUSR1 prints a report so far. Ctrl-C or SIGTERM p
 | `--window TIME` | 1s | The length of a window. |
 | `--show-windows` | | Also list each vCPU's windows. |
 | `--write-off` | | Count what follows lost lines, and list the gaps. |
+| `--guest NAME` | | Report on just the guests with this name. |
 
 The exit code is 0 if every transition was placed, 1 if some weren't, 2 for a bad trace or option, and 3 if the report couldn't be written.
 
@@ -91,6 +92,34 @@ With that option, nothing is held for a gap, though a transition that's in the t
 
 Lines that were lost after a vCPU's highest number can't be noticed.
 
+## One guest
+
+`--guest NAME` narrows the tables to one guest, and `--longest` then picks from its intervals alone. NAME is the whole name, exactly as the traces spell it. If several hosts have a guest of that name, each is shown, as a separate guest. If no trace has one, the command says so and exits with 2, before the replay.
+
+    $ tmp/main --guest web --longest 2 samples/ash.trace
+    == Final ==
+    Seconds per vCPU
+    HOST  GUEST  VCPU     STEAL   RUNNING    HALTED  STEAL%  LAST STATE
+    ash   web       0  0.400000  0.350000  0.000000    53.3  halted since 100.750000
+    ash   web       1  0.650000  0.550000  0.000000    54.2  halted since 101.300000
+
+    Seconds per guest
+    HOST  GUEST  VCPUS     STEAL   RUNNING    HALTED  STEAL%
+    ash   web        2  1.050000  0.900000  0.000000    53.8
+
+    Longest steal intervals
+    HOST  GUEST  VCPU       START         END     STEAL
+    ash   web       1  100.100000  100.750000  0.650000
+    ash   web       0  100.000000  100.400000  0.400000
+
+    Transitions that couldn't be placed: none
+
+    10 placed, 0 not placed, 0 repeats ignored
+
+All the traces are still read and replayed, so the last line, the exit code and the suggestion to use `--write-off` cover every guest.
+
+So that nothing goes unreported, **other guests can still appear in two tables.** A final or stopped report lists every guest's transitions that couldn't be placed, and a final one lists every guest's gaps. A report so far has rows for the chosen guest alone.
+
 ## What's proved
 
 These hold for whatever transitions the accountant receives, in whatever order. They're about calls that finish: there's no proof that the command ends, or that it never panics or runs out of memory.
@@ -115,10 +144,11 @@ These hold for whatever transitions the accountant receives, in whatever order. 
 - A window begins and ends only at a multiple of `--window`, or where counting begins or breaks off. It closes as soon as the counting reaches such a multiple. The only ones that are longer than `--window` are runs of whole windows spent in one state.
 
 **The report**
-- Every report has one row for each transition that was received and isn't placed, and none for any other. Its last line has the right counts. Still to arrive is the number of different transitions that were read, less those that were received, so with placed and not placed it adds up to that number.
-- With `--write-off`, every report has one row for each gap that has been written off, and no other, and its last line counts them.
-- A vCPU's steal intervals don't overlap, and add up to exactly its steal time. The ones that are listed are the longest of all the vCPUs', longest first, and as many as were asked for if there are that many.
-- The final report is of the ledgers that the replay left. If it's written, and no signal stopped the replay, the exit code is 0 if every transition that was received is placed, and otherwise 1.
+- Every report has one row for each transition that was received and isn't placed, and none for any other. With `--guest`, a report so far has just that guest's. The last line has the right counts, of all the guests. Still to arrive is the number of different transitions that were read, less those that were received, so with placed and not placed it adds up to that number.
+- With `--write-off`, every report has one row for each gap that has been written off, and no other, and its last line counts them. With `--guest`, a report that isn't final lists just that guest's, and counts them all.
+- A vCPU's steal intervals don't overlap, and add up to exactly its steal time. The ones that are listed are the longest of all the vCPUs', longest first, and as many as were asked for if there are that many. With `--guest`, they're the longest of the guests with that name, so none of theirs is left out for a shorter one.
+- The final report is of the ledgers that the replay left, and for the guest that `--guest` names. If it's written, and no signal stopped the replay, the exit code is 0 if every transition that was received is placed, and otherwise 1.
+- There's no replay if `--guest` names a guest that no trace has.
 
 These stop at the tables' rows. What's written in each cell, and how the tables are laid out, is only tested.
 
@@ -127,7 +157,8 @@ These stop at the tables' rows. What's written in each cell, and how the tables 
 
 ## What's only tested
 
-- Reading the traces, the pace of the replay, how often hiccups happen, and that the options other than `--window` and `--write-off` have their effect.
+- Reading the traces, the pace of the replay, how often hiccups happen, and that the options other than `--window`, `--write-off` and `--guest` have their effect.
+- That `--guest` narrows the tables per vCPU, per guest and per window and changes none of their rows, that it reaches reports so far and stopped ones, and that a name that a trace has is accepted. On generated traces, each report with the option is compared with the one without.
 - That the whole final report and the exit code are the same at any pace, and in any order of files and lines. What's proved is that the ledgers are.
 - That every report but the final one says what's still to arrive.
 - The signals, that a report so far is printed, and that asking often doesn't stall the replay. One test of the whole command sees a transition held in one report so far, and counted in the next.
