@@ -143,14 +143,24 @@ These hold for whatever transitions the accountant receives, in whatever order. 
 - Each window has the time that was spent between its own start and end, and its three totals add up to exactly its length. Windows don't overlap, and the vCPU's totals are theirs, so steal never exceeds the time that has passed on the host's clock.
 - A window begins and ends only at a multiple of `--window`, or where counting begins or breaks off. It closes as soon as the counting reaches such a multiple. The only ones that are longer than `--window` are runs of whole windows spent in one state.
 
-**The report**
-- Every report has one row for each transition that was received and isn't placed, and none for any other. With `--guest`, a report so far has just that guest's. The last line has the right counts, of all the guests. Still to arrive is the number of different transitions that were read, less those that were received, so with placed and not placed it adds up to that number.
-- With `--write-off`, every report has one row for each gap that has been written off, and no other, and its last line counts them. With `--guest`, a report that isn't final lists just that guest's, and counts them all.
-- A vCPU's steal intervals don't overlap, and add up to exactly its steal time. The ones that are listed are the longest of all the vCPUs', longest first, and as many as were asked for if there are that many. With `--guest`, they're the longest of the guests with that name, so none of theirs is left out for a shorter one.
-- The final report is of the ledgers that the replay left, and for the guest that `--guest` names. If it's written, and no signal stopped the replay, the exit code is 0 if every transition that was received is placed, and otherwise 1.
-- There's no replay if `--guest` names a guest that no trace has.
+**The report without `--guest`**
+- Every report has one row for each transition that was received and isn't placed, and none for any other.
+- The last line has the right counts. Placed, not placed and still to arrive add up to the number of different transitions that were read.
+- With `--write-off`, every report has one row for each gap that has been written off, and no other, and its last line counts them.
+- A vCPU's steal intervals don't overlap, and add up to exactly its steal time. The ones that are listed are the longest of all the vCPUs', longest first, and as many as were asked for if there are that many.
+- The final report is of the ledgers that the replay left. If it's written, and no signal stopped the replay, the exit code is 0 if every transition that was received is placed, and otherwise 1.
 
 These stop at the tables' rows. What's written in each cell, and how the tables are laid out, is only tested.
+
+**The report with `--guest`**
+
+The rules above hold, except where these narrow a list:
+- The longest intervals are picked from the guests with that name alone, so none of theirs is left out for a shorter one.
+- The last line and the exit code still cover every guest.
+- A final report still lists every guest's unplaced transitions and gaps. A stopped one lists every guest's unplaced transitions, but just the chosen guest's gaps. A report so far has just the chosen guest's of both.
+- There's no replay for a name that no trace has.
+
+**That choosing a guest changes none of its figures is only tested,** as is narrowing the tables per vCPU, per guest and per window. So is passing the name to a report so far, which the rules for that report rely on.
 
 **The runners**
 - Each vCPU has one runner. Whatever the hiccups, it's scheduled to report every transition that was read for that vCPU, and no other. It follows that schedule in order, and skips nothing. That it's started and gets to the end before the final report, and that the mailbox takes each report to the accountant, is only tested.
@@ -158,7 +168,7 @@ These stop at the tables' rows. What's written in each cell, and how the tables 
 ## What's only tested
 
 - Reading the traces, the pace of the replay, how often hiccups happen, and that the options other than `--window`, `--write-off` and `--guest` have their effect.
-- That `--guest` narrows the tables per vCPU, per guest and per window and changes none of their rows, that it reaches reports so far and stopped ones, and that a name that a trace has is accepted. On generated traces, each report with the option is compared with the one without.
+- The rest of `--guest`, including that it accepts any name that a trace has. On generated traces, each report with the option is compared with the one without.
 - That the whole final report and the exit code are the same at any pace, and in any order of files and lines. What's proved is that the ledgers are.
 - That every report but the final one says what's still to arrive.
 - The signals, that a report so far is printed, and that asking often doesn't stall the replay. One test of the whole command sees a transition held in one report so far, and counted in the next.
