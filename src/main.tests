@@ -330,6 +330,15 @@ test "however the command ends, no request for a report can kill it on its way o
   expect Signals.levels.lists(:usr1) and Signals.levels.lists(:quit)
 }
 
+test "a request that comes while ordinary files are read is answered in the replay"
+    with Signals = FakeSignals.new(),
+      Stdout = FakeStdout.new(),
+      Fs, Disk, FileInfo, FileControl = disk_with_traces() {
+  Signals.scheduled.push(each(SignalKind.usr1, SignalKind.quit))
+  with Env = FakeEnv { arguments: ["placed"], trusts_arguments: true } { expect main() == 0 }
+  expect Stdout.out.starts_with("== So far ==\n") and Stdout.out.contains("\n== Final ==\n")
+}
+
 test "the options choose what's listed" with scenarios {
   with_tool(() => {
     text = run_command("--longest 0 --show-windows --window 4s ash").stdout

@@ -46,3 +46,67 @@ send QUIT
 exec 3>&-
 finish
 expect_refusal
+
+# Wherever the trace is cut, and whatever else was given or asked, there's only the refusal. It
+# mustn't be taken for an empty trace, a damaged one or one that lacks the guest.
+echo '7 elm mail 0 1 halted runnable' > file
+size=$(wc -c < trace)
+for cut in $(seq 0 13 "$size") "$size"; do
+  for arguments in "pipe" "file pipe" "pipe file" "--guest web pipe"; do
+    for signals in "QUIT" "USR1 QUIT" "QUIT USR1"; do
+      case="$signals after $cut bytes of $arguments"
+      start --speed 1000 $arguments
+      head -c "$cut" trace >&3
+      for signal in $signals; do send "$signal" 2> /dev/null || true; done
+      exec 3>&-
+      finish
+      expect_refusal
+    done
+  done
+done
+
+case="a writer that outlives Ctrl-\\"
+start --speed 1000 pipe
+send QUIT
+finish
+expect_refusal
+
+awk 'BEGIN { for (i = 0; i < 1000000; i++) print "0 elm mail 0 1 halted runnable" }' > long
+case="Ctrl-\\ while a file is read after a pipe"
+start --speed 1000 pipe long long long long long
+cat trace >&3
+exec 3>&-
+sleep 0.1
+send QUIT
+finish
+expect_refusal
+
+# Any other request is answered, and leaves the final report as it would have been.
+expect_answers() {
+  [ "$code" = 0 ] && [ ! -s err ] && [ "$(grep -c '^== So far ==$' out)" = "$1" ] &&
+    sed -n '/^== Final ==$/,$p' out | cmp -s - whole ||
+    fail "expected $1 reports so far, and the whole final one"
+}
+
+"$PROGRAM" --hiccups 0 --speed 1000 trace > whole
+for cut in 0 40 100 "$size"; do
+  case="USR1 after $cut bytes"
+  start --speed 10 pipe
+  head -c "$cut" trace >&3
+  send USR1
+  tail -c "+$((cut + 1))" trace >&3
+  exec 3>&-
+  finish
+  expect_answers 1
+done
+
+# The answer to SIGUSR1 shows that the replay has begun.
+case="Ctrl-\\ during the replay of a piped trace"
+start pipe
+cat trace >&3
+exec 3>&-
+send USR1
+until [ -s out ]; do sleep 0.01; done
+send QUIT
+finish
+expect_answers 2
