@@ -17,9 +17,11 @@
 11. Only lost numbers are written off, and the final report with `--write-off` lists each in exactly one gap, whatever the seed, the hiccups, the speed and the order of the lines. A vCPU's number is lost if no trace gives it, but one gives that vCPU a higher number.
 12. Choosing a guest changes none of its figures. In the final report, its rows per vCPU, per guest and per window say just what they'd say without `--guest`.
 13. No steal interval of the chosen guest is left out of the longest in favor of a shorter one.
+14. Asking for a report never changes the final one. At worst, after Ctrl-\ while piped traces are being read, there's a refusal and no report.
 
 ## Other rules
 - A malformed line stops the command before the replay, and is named by file and line.
+- The refusal of a trace that may be cut short comes without waiting for the pipe's writer, and takes the place of any other message about the traces or the guest.
 - The hosts' clocks needn't agree. Each host's replay starts from the earliest of its vCPUs' lowest-numbered transitions. A transition whose time goes back past that arrives at once, and waits for its turn.
 - A hiccup loses a report or its receipt, and the runner retries 50 ms later on the trace's clock. Later transitions don't wait for it.
 - A shared number's turn comes as soon as the number before it has had its own, whether or not its transitions have arrived. So a report so far can show the state as unknown before it lists them.

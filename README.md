@@ -45,7 +45,7 @@ During the replay, Ctrl-\ or SIGUSR1 prints a report so far. Ctrl-C or SIGTERM p
 | `--write-off` | | Count what follows lost lines, and list the gaps. |
 | `--guest NAME` | | Report on just the guests with this name. |
 
-The exit code is 0 if every transition was placed, 1 if some weren't, 2 for a bad trace or option, and 3 if the report couldn't be written.
+The exit code is 0 if every transition was placed, 1 if some weren't, 2 for a bad trace or option or a trace that may be cut short, and 3 if the report couldn't be written.
 
 ## Traces
 
@@ -60,6 +60,8 @@ A vCPU's number is *shared* if the traces give it to transitions that differ in 
 So **separate captures of one vCPU need separate runs,** since each is numbered from 1.
 
 Times are believed. If one is far ahead, or a vCPU's first is far too early, the replay waits for it, and the jump can be counted like any other interval.
+
+A trace may be a pipe, but nothing shows whether a pipe was cut short, and Ctrl-\ ends its writer. So **if Ctrl-\ (SIGQUIT) comes before the traces have all been read, and any of them is a pipe, there's no report.** The command says that a trace may be cut short, and exits with 2. SIGUSR1 is always safe, and is answered once the replay begins. A writer that dies for another reason can't be noticed.
 
 The lines may be in any order, and in any of the files. The traces are kept in memory: ten million transitions take about 800 MB. Those that can't be placed take more, about 600 MB a million, and so do gaps that are written off.
 

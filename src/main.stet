@@ -1,16 +1,16 @@
 // steal-ledger [OPTIONS] TRACE...
 import cli
 import io
-import sockets { SignalQueue, Signals }
+import sockets { Signals }
 import system
 import tasks
-import unix { SignalKind }
 import server/mailbox
 import ./accountant { Accountant }
 import ./books { Books }
 import ./census { Census }
 import ./report { Layout, Stage }
 import ./runner { HiccupPercent, Pace, Runner, Speed }
+import ./signals { Asks }
 import ./traces { Traces }
 
 // Replays scheduler traces, and prints how long each vCPU waited for a core.
@@ -33,9 +33,7 @@ type TraceFiles = List<cli.File> where it.size > 0, "needs at least one file"
 
 type Window = Duration where 1us <= it <= 100_000_000_000s, "must be from 1us to 100000000000s"
 
-const ask_signals: List<SignalKind> = [:usr1, :quit]
-
-type Failure = bad_trace(Text) | unknown_guest(Text) | output_lost(Text)
+type Failure = bad_trace(Text) | cut_short | unknown_guest(Text) | output_lost(Text)
 
 // Every report, so far or final, has windows of the length that the command line gave, and writes
 // gaps off only if it said to.
@@ -67,12 +65,39 @@ fn read_traces(files: [cli.File]) -> Traces {
   traces
 }
 
+// Ctrl-\ also ends the writer of a pipe, and nothing shows that a pipe was cut short. So if there's
+// one, the key refuses the traces, whatever was made of them. Other requests may have to be taken
+// from the queue to find out, and the second result says if any was.
+fn read_uncut_traces(files: [cli.File], asks: Asks) -> (Traces, Bool) {
+  if not files.any(file => is_pipe(file)) { return (read_traces(files), false) }
+
+  var problem: Failure? = none
+  (traces, early) = tasks.race(
+    () => read_traces(files) catch e {
+      problem = e
+      Traces.new()
+    },
+    () => asks.take_until_quit(forever),
+  )
+
+  // The pipe may have been seen to end before the signal was.
+  heard = early.union(asks.take_until_quit(0s))
+  if heard.has(:quit) { fail Failure.cut_short }
+  if problem is some(failure) { fail failure }
+  (traces, not heard.is_empty())
+}
+
+// A file that can't be looked at is reported when it's read.
+fn is_pipe(file: cli.File) -> Bool {
+  (io.stat(file.path())?.kind == :pipe) catch _ { false }
+}
+
 // Runs the accountant and the runners, and answers the operator, until the runners have finished.
-fn replay(runners: [Runner], edit books: Books, layout: Layout, asks: SignalQueue) {
+fn replay(runners: [Runner], edit books: Books, layout: Layout, asks: Asks, was_asked: Bool) {
   with Accountant = mailbox.new() {
     (_, failure, _) = tasks.race(
       () => accountant.serve(edit books),
-      () => answer_operator(asks, layout),
+      () => answer_operator(asks, was_asked, layout),
       () => runner.run_all(runners),
     )
     if failure is some(lost) { fail lost }
@@ -81,9 +106,11 @@ fn replay(runners: [Runner], edit books: Books, layout: Layout, asks: SignalQueu
 
 // Prints a report for each signal, until the task is canceled or the output is lost. Returning for
 // any other reason would end the replay, and a part of the totals would pass for the final ones.
-fn answer_operator(asks: SignalQueue, layout: Layout) -> Failure? {
+fn answer_operator(asks: Asks, was_asked: Bool, layout: Layout) -> Failure? {
+  var owes_report = was_asked
   while not tasks.is_canceled() {
-    if asks.next() is none { continue }
+    if not owes_report and asks.next() is none { continue }
+    owes_report = false
 
     asked_at = Clock.monotonic()
     text = accountant.report_so_far(layout) catch e {
@@ -114,7 +141,7 @@ fn print_report(text: Str) {
 }
 
 // Returns the exit code.
-fn run(options: Options, asks: SignalQueue) -> u8 {
+fn run(options: Options, asks: Asks) -> u8 {
   // The last report is of the books that the replay left, for the guest that was chosen, and the
   // code says if all were placed.
   claim if succeeds {
@@ -123,7 +150,7 @@ fn run(options: Options, asks: SignalQueue) -> u8 {
       and layout.guest == options.guest?.text()
       and last print_report(printed) returned _
       and printed.ends_with(text)
-      and any replay(_, replayed, _, _) returned _ { identical(replayed, reported) }
+      and any replay(_, replayed, _, _, _) returned _ { identical(replayed, reported) }
       and result == (if reported.are_all_placed() { 0 } else { 1 })
   }
 
@@ -135,15 +162,16 @@ fn run(options: Options, asks: SignalQueue) -> u8 {
   }
 
   pace = Pace { speed: options.speed, hiccups: options.hiccups, seed: options.seed }
-  traces = read_traces(options.traces)
+  (traces, was_asked) = read_uncut_traces(options.traces, asks)
   guest = options.guest?.text()
   if guest is some(name) and not traces.has_guest(name) { fail Failure.unknown_guest(name) }
 
   var books = Books.new(options.window.micros(), Census.of(traces, options.write_off))
   runners = runner.plan(traces, pace)
   layout = Layout { longest: options.longest, has_windows: options.show_windows, guest }
-  (_, stopped_by) =
-    sockets.until_signal([:int, :term], 5s, () => { replay(runners, edit books, layout, asks) })
+  (_, stopped_by) = sockets.until_signal([:int, :term], 5s, () => {
+    replay(runners, edit books, layout, asks, was_asked)
+  })
 
   is_final = stopped_by is none
   heading = if is_final { "Final" } else { "Stopped early" }
@@ -167,13 +195,13 @@ fn main() -> u8 {
   claim every run(_, _) returned exit_code { result == exit_code }
   claim if run failed _ { result == 2 or result == 3 }
 
-  // This queue is never released, so a request that comes as the command ends can't kill it.
-  _ = Signals.open_queue(ask_signals)
-
+  asks = Asks.open()
   options = cli.read<Options>("steal-ledger") catch e { return cli.report(e) }
-  sockets.receive_signals(ask_signals, asks => run(options, asks)) catch failure {
+  run(options, asks) catch failure {
     match failure {
       :bad_trace(message) => report_error(2, message)
+      :cut_short =>
+        report_error(2, "a trace may be cut short, since Ctrl-\\ can end a pipe's writer")
       :unknown_guest(name) => report_error(2, "no trace has a guest named \"{name}\"")
       :output_lost(message) => report_error(3, message)
     }

@@ -239,23 +239,21 @@ test "however often the operator asks, they're answered, and the runners get hal
   began = Clock.monotonic()
   var records = 0, reports = 0
   with Accountant = mailbox.new() {
-    _ = sockets.receive_signals(
-      [:usr1],
-      asks => tasks.race(
-        () => mailbox.serve(Accountant, request => {
-          if request is :report(_) {
-            reports += 1
-            _ = tasks.sleep(report_ms * 1ms)
-            return :report("")
-          }
+    asks = Asks.open()
+    _ = tasks.race(
+      () => mailbox.serve(Accountant, request => {
+        if request is :report(_) {
+          reports += 1
+          _ = tasks.sleep(report_ms * 1ms)
+          return :report("")
+        }
 
-          records += 1
-          _ = tasks.sleep(1ms)
-          :receipt(:entered)
-        }),
-        () => answer_operator(asks, Layout { longest: 0 }),
-        () => runner.run_all(runners),
-      ),
+        records += 1
+        _ = tasks.sleep(1ms)
+        :receipt(:entered)
+      }),
+      () => answer_operator(asks, false, Layout { longest: 0 }),
+      () => runner.run_all(runners),
     )
   }
 
@@ -273,7 +271,7 @@ test "a replay runs to its end, even if a wait for the operator's signals fails"
   runners = runner.plan(traces, Pace {})
   var books = Books.new(1_000_000, Census.of(traces))
   Signals.received.answer_next(:malformed)
-  sockets.receive_signals([:usr1], asks => replay(runners, edit books, Layout { longest: 0 }, asks))
+  replay(runners, edit books, Layout { longest: 0 }, Asks.open(), was_asked: false)
   expect books.placed_count() == 5
 }
 
