@@ -38,3 +38,9 @@ kill -USR1 "$replay"
 sleep 0.5
 kill -TERM "$replay"
 expect_whole "Stopped early"
+
+# The replay is over, and the final report is being made.
+start
+sleep 66
+kill -TERM "$replay"
+expect_whole "Final"
