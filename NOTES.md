@@ -2,6 +2,7 @@
 
 ## Open questions
 1. Should `--guest` hide other guests' unplaced transitions and gaps for good? Its ticket gives every table rows for the chosen guest alone, but doesn't name rule 5, that each unplaced transition is reported with its reason, or rule 11, that the final report lists every gap. Those rules are kept. So a final or stopped report lists every guest's unplaced transitions, and a final one lists every guest's gaps. If the last line's counts are enough for other guests, both rules need that exception.
+2. When has a reader stalled? The ticket on stopping doesn't say, so the 5 s that a stop already allowed are kept, counted from the signal or from when the output last took anything. A full pipe makes room 4 KB at a time, so a reader that's slower than about 800 bytes a second counts as stalled, and so does a pager that's left on one screen. The alternative is to wait for any reader until a second signal comes.
 
 ## Rules that must always hold
 1. Recording the same transition twice changes nothing.
@@ -18,6 +19,7 @@
 12. Choosing a guest changes none of its figures. In the final report, its rows per vCPU, per guest and per window say just what they'd say without `--guest`.
 13. No steal interval of the chosen guest is left out of the longest in favor of a shorter one.
 14. Asking for a report never changes the final one. At worst, after Ctrl-\ while piped traces are being read, there's a refusal and no report.
+15. Once the replay has begun, one Ctrl-C or SIGTERM always leaves a whole stopped or final report, so long as the output is being read. A reader that has stalled never makes the command impossible to stop.
 
 ## Other rules
 - A malformed line stops the command before the replay, and is named by file and line.
@@ -36,7 +38,9 @@
 - With `--guest`, each column is as wide as its heading and the rows that are shown need.
 - After a report so far, the next one waits for as long as that one took to make, so the replay gets at least half of the time. Requests that come meanwhile are answered together.
 - A report so far, or one that's printed when the replay is stopped, lists only the transitions that have arrived, even of those with a shared number. The others are just counted, as still to arrive.
-- If a report so far is still waiting for its reader 5 s after Ctrl-C or SIGTERM, the command ends there, with that report cut short and no other.
+- A report so far that has been asked for when Ctrl-C or SIGTERM comes is printed whole or left out. If its reader stalls, the command ends there, with that report cut short and no other.
+- A second SIGTERM doesn't hurry a stop, since programs such as `timeout` send two.
+- If the output is closed or full, the exit code is 3, even after Ctrl-C or SIGTERM.
 - STEAL% is steal's share of the counted time, which includes halted time.
 - A steal interval of no length isn't listed. Those of equal length are listed by vCPU, and then by time.
 - A window is a fixed slice of the host's clock, which closes when the vCPU's counted time reaches its end. Windows begin at multiples of their length. One is cut short where counting begins or breaks off, and a run of whole windows within one interval is listed as one row.

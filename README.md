@@ -34,6 +34,8 @@ During the replay, Ctrl-\ or SIGUSR1 prints a report so far. Ctrl-C or SIGTERM p
 
     12 placed, 1 not placed, 3 repeats ignored, 40 still to arrive
 
+Once the replay is over, Ctrl-C or SIGTERM lets the final report be printed whole. Either way, the command takes as long as its report needs, and then ends by that signal. A second Ctrl-C ends it at once. It gives the report up, and says so, only if its output takes nothing for 5 s after the signal.
+
 | Option | Default | Meaning |
 |-|-|-|
 | `--speed N` | 1 | Replay N times as fast as recorded. |
@@ -150,7 +152,7 @@ These hold for whatever transitions the accountant receives, in whatever order. 
 - The last line has the right counts. Placed, not placed and still to arrive add up to the number of different transitions that were read.
 - With `--write-off`, every report has one row for each gap that has been written off, and no other, and its last line counts them.
 - A vCPU's steal intervals don't overlap, and add up to exactly its steal time. The ones that are listed are the longest of all the vCPUs', longest first, and as many as were asked for if there are that many.
-- The final report is of the ledgers that the replay left. If it's written, and no signal stopped the replay, the exit code is 0 if every transition that was received is placed, and otherwise 1.
+- The final report is of the ledgers that the replay left. If it's written, and no Ctrl-C or SIGTERM came, the exit code is 0 if every transition that was received is placed, and otherwise 1.
 
 These stop at the tables' rows. What's written in each cell, and how the tables are laid out, is only tested.
 

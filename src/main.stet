@@ -4,13 +4,15 @@ import io
 import sockets { Signals }
 import system
 import tasks
+import unix { SignalKind }
 import server/mailbox
 import ./accountant { Accountant }
 import ./books { Books }
 import ./census { Census }
+import ./output { Incomplete }
 import ./report { Layout, Stage }
 import ./runner { HiccupPercent, Pace, Runner, Speed }
-import ./signals { Asks }
+import ./signals { Asks, Stop }
 import ./traces { Traces }
 
 // Replays scheduler traces, and prints how long each vCPU waited for a core.
@@ -33,7 +35,7 @@ type TraceFiles = List<cli.File> where it.size > 0, "needs at least one file"
 
 type Window = Duration where 1us <= it <= 100_000_000_000s, "must be from 1us to 100000000000s"
 
-type Failure = bad_trace(Text) | cut_short | unknown_guest(Text) | output_lost(Text)
+type Failure = bad_trace(Text) | cut_short | unknown_guest(Text)
 
 // Every report, so far or final, has windows of the length that the command line gave, and writes
 // gaps off only if it said to.
@@ -92,21 +94,34 @@ fn is_pipe(file: cli.File) -> Bool {
   (io.stat(file.path())?.kind == :pipe) catch _ { false }
 }
 
-// Runs the accountant and the runners, and answers the operator, until the runners have finished.
-fn replay(runners: [Runner], edit books: Books, layout: Layout, asks: Asks, was_asked: Bool) {
+// Runs the accountant and the runners, and answers the operator, until the runners have finished or
+// are stopped. Returns the signal that stopped them, and none if they finished.
+fn replay(
+  runners: [Runner],
+  edit books: Books,
+  layout: Layout,
+  asks: Asks,
+  was_asked: Bool,
+  stop: Stop,
+) -> SignalKind? {
   with Accountant = mailbox.new() {
-    (_, failure, _) = tasks.race(
+    (_, signal, failure, has_finished) = tasks.race(
       () => accountant.serve(edit books),
-      () => answer_operator(asks, was_asked, layout),
-      () => runner.run_all(runners),
+      () => stop.wait(),
+      () => answer_operator(asks, was_asked, stop, layout),
+      () => {
+        runner.run_all(runners)
+        not tasks.is_canceled()
+      },
     )
     if failure is some(lost) { fail lost }
+    if has_finished { none } else { signal else panic("nothing else ends the replay early") }
   }
 }
 
 // Prints a report for each signal, until the task is canceled or the output is lost. Returning for
 // any other reason would end the replay, and a part of the totals would pass for the final ones.
-fn answer_operator(asks: Asks, was_asked: Bool, layout: Layout) -> Failure? {
+fn answer_operator(asks: Asks, was_asked: Bool, stop: Stop, layout: Layout) -> Incomplete? {
   var owes_report = was_asked
   while not tasks.is_canceled() {
     if not owes_report and asks.next() is none { continue }
@@ -120,8 +135,8 @@ fn answer_operator(asks: Asks, was_asked: Bool, layout: Layout) -> Failure? {
 
     took = Clock.monotonic() - asked_at
 
-    // The end of the replay mustn't cut a report short.
-    tasks.uncanceled(forever, () => print_report("== So far ==\n{text}\n")) catch lost {
+    // Neither a stop nor the end of the replay may cut a report short.
+    tasks.uncanceled(forever, () => output.print("== So far ==\n{text}\n", stop)) catch lost {
       return lost
     }
 
@@ -132,26 +147,28 @@ fn answer_operator(asks: Asks, was_asked: Bool, layout: Layout) -> Failure? {
   none
 }
 
-fn print_report(text: Str) {
-  claim if succeeds { io.printed() == text.bytes }
-
-  io.write_stdout(text) catch e {
-    fail Failure.output_lost("the output is incomplete: {e.text()}")
-  }
-}
-
 // Returns the exit code.
 fn run(options: Options, asks: Asks) -> u8 {
   // The last report is of the books that the replay left, for the guest that was chosen, and the
   // code says if all were placed.
   claim if succeeds {
     last report.render(reported, layout) returned text
-      and layout.stage == (if Signals.exit_with_signal called { :stopped } else { :final })
+      and (layout.stage == :final or Signals.exit_with_signal called)
       and layout.guest == options.guest?.text()
-      and last print_report(printed) returned _
+      and last output.print(printed, _) returned _
       and printed.ends_with(text)
-      and any replay(_, replayed, _, _, _) returned _ { identical(replayed, reported) }
+      and any replay(_, replayed, _, _, _, _) returned stopped_by {
+        identical(replayed, reported)
+          and layout.stage == (if stopped_by is none { :final } else { :stopped })
+      }
       and result == (if reported.are_all_placed() { 0 } else { 1 })
+  }
+
+  // It ends by a signal only if that one came, and then not until the last report has been printed.
+  claim before Signals.exit_with_signal(signal) {
+    last output.print returned _
+      and (any Stop.end(_) returned came { came == signal }
+        or any replay(_, _, _, _, _, _) returned came { came == signal })
   }
 
   // There's no replay for a name that no trace gives a guest.
@@ -169,17 +186,18 @@ fn run(options: Options, asks: Asks) -> u8 {
   var books = Books.new(options.window.micros(), Census.of(traces, options.write_off))
   runners = runner.plan(traces, pace)
   layout = Layout { longest: options.longest, has_windows: options.show_windows, guest }
-  (_, stopped_by) = sockets.until_signal([:int, :term], 5s, () => {
-    replay(runners, edit books, layout, asks, was_asked)
-  })
+  stop = Stop.begin()
+  stopped_by = replay(runners, edit books, layout, asks, was_asked, stop)
 
   is_final = stopped_by is none
   heading = if is_final { "Final" } else { "Stopped early" }
   stage: Stage = if is_final { :final } else { :stopped }
-  print_report("== {heading} ==\n{report.render(books, Layout { ..layout, stage })}")
-  if stopped_by is some(signal) { Signals.exit_with_signal(signal) }
+  output.print("== {heading} ==\n{report.render(books, Layout { ..layout, stage })}", stop)
+  if (stop.end() else stopped_by) is some(signal) { Signals.exit_with_signal(signal) }
+
+  // After a stop, the log doesn't wait long for a reader that has stalled.
   if is_final and not options.write_off and books.holds_any() {
-    io.print_error("steal-ledger: some transitions are held for lost lines; try --write-off")
+    Log.line("steal-ledger: some transitions are held for lost lines; try --write-off")
   }
 
   if books.unplaced_count() == 0 { 0 } else { 1 }
@@ -199,11 +217,16 @@ fn main() -> u8 {
   options = cli.read<Options>("steal-ledger") catch e { return cli.report(e) }
   run(options, asks) catch failure {
     match failure {
-      :bad_trace(message) => report_error(2, message)
-      :cut_short =>
+      Failure(:bad_trace(message)) => report_error(2, message)
+      Failure(:cut_short) =>
         report_error(2, "a trace may be cut short, since Ctrl-\\ can end a pipe's writer")
-      :unknown_guest(name) => report_error(2, "no trace has a guest named \"{name}\"")
-      :output_lost(message) => report_error(3, message)
+      Failure(:unknown_guest(name)) => report_error(2, "no trace has a guest named \"{name}\"")
+      Incomplete(:unwritable(reason)) =>
+        report_error(3, "the output is incomplete: {io.error("standard output", reason).text()}")
+      Incomplete(:stalled(signal)) => {
+        Signals.exit_with_signal(signal)
+        report_error(3, "the output is incomplete: its reader has stalled")
+      }
     }
   }
 }

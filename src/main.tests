@@ -240,6 +240,7 @@ test "however often the operator asks, they're answered, and the runners get hal
   var records = 0, reports = 0
   with Accountant = mailbox.new() {
     asks = Asks.open()
+    stop = Stop.begin()
     _ = tasks.race(
       () => mailbox.serve(Accountant, request => {
         if request is :report(_) {
@@ -252,7 +253,7 @@ test "however often the operator asks, they're answered, and the runners get hal
         _ = tasks.sleep(1ms)
         :receipt(:entered)
       }),
-      () => answer_operator(asks, false, Layout { longest: 0 }),
+      () => answer_operator(asks, false, stop, Layout { longest: 0 }),
       () => runner.run_all(runners),
     )
   }
@@ -271,7 +272,8 @@ test "a replay runs to its end, even if a wait for the operator's signals fails"
   runners = runner.plan(traces, Pace {})
   var books = Books.new(1_000_000, Census.of(traces))
   Signals.received.answer_next(:malformed)
-  replay(runners, edit books, Layout { longest: 0 }, Asks.open(), was_asked: false)
+  expect replay(runners, edit books, Layout { longest: 0 }, Asks.open(), false, Stop.begin())
+    is none
   expect books.placed_count() == 5
 }
 

@@ -18,7 +18,8 @@ with Signals = FakeSignals.new(),
   Fs, Disk, FileInfo, FileControl = disk_with_trace(),
   Env = FakeEnv { arguments: ["--hiccups", "0", "trace"], trusts_arguments: true }
 
-type SlowReader { time_per_byte: Duration }
+// A full pipe, whose reader makes room for a page every so often.
+type SlowReader { ms_per_page: Int, began: MonotonicTime }
 
 SlowReader is Stdout {
   fn write(self, _data: [u8]) {
@@ -28,33 +29,42 @@ SlowReader is Stdout {
   fn flush(self) -> Stdout.flush { :done }
 
   fn write_unbuffered(self, data: [u8], _more_ms: Int) -> Stdout.write_unbuffered {
-    if tasks.sleep(@time_per_byte * data.size) is :woke { :done } else { :canceled }
+    for at in 0..data.size by 4096 {
+      now = Clock.monotonic()
+      due = now + (@ms_per_page - (now - @began).ms() % @ms_per_page) * 1ms
+      _ = tasks.sleep(due - now)
+      if Clock.monotonic() < due {
+        return if at == 0 { :canceled } else { :torn(at) }
+      }
+    }
+
+    :done
   }
 }
 
 fn output() -> Text {
-  written = Stdout.write_unbuffered.calls.filter(call => call.result is :done)
-  written.flat_map(call => call.args.data).utf8_lossy()
+  var written = List<u8>()
+  for call in Stdout.write_unbuffered.calls {
+    if call.result is :done { written.extend(call.args.data) }
+    if call.result is :torn(count) { written.extend(call.args.data[..count]) }
+  }
+
+  written.utf8_lossy()
 }
 
 type Seconds = Int where 0 <= it <= 40
-type MicrosPerByte = Int where 0 <= it <= 1000
+type MillisPerPage = Int where 1 <= it < 5000
 
 table Key | signal: SignalKind {
   ctrl_c  | :int
   sigterm | :term
 }
 
-test "one stop leaves a whole last report, so long as the output is being read" (
-  key: Key,
-  stop_after: Seconds,
-  ask_after: Seconds?,
-  pace: MicrosPerByte,
-) with Stdout = SlowReader { time_per_byte: pace * 1us } {
+fn expect_whole_reports(key: Key, stop_after: Seconds, ask_after: Seconds?) {
   sim.set_max_delay(0ms)
   stop_at = stop_after * 1s + 500ms
   Signals.after(stop_at, key.signal)
-  if ask_after is some(seconds) { Signals.after(seconds * 250ms + 1ms, :usr1) }
+  if ask_after is some(seconds) { Signals.after(seconds * 1s + 1ms, :usr1) }
 
   began = Clock.monotonic()
   expect main.main() == 0
@@ -75,11 +85,30 @@ test "one stop leaves a whole last report, so long as the output is being read" 
   for report in reports { expect report.count(" since ") == 200 }
 }
 
+test "one stop leaves a whole last report, so long as the output is being read" (
+  key: Key,
+  stop_after: Seconds,
+  ask_after: Seconds?,
+  pace: MillisPerPage,
+) with Stdout = SlowReader { ms_per_page: pace, began: Clock.monotonic() } {
+  expect_whole_reports(key, stop_after, ask_after)
+}
+
+test "a stop just after a request waits for both reports to be read"
+    with Stdout = SlowReader { ms_per_page: 1500, began: Clock.monotonic() } {
+  expect_whole_reports(:sigterm, stop_after: 1, ask_after: 1)
+}
+
+test "a page that's read just as a second ends counts as progress"
+    with Stdout = SlowReader { ms_per_page: 3100, began: Clock.monotonic() } {
+  expect_whole_reports(:ctrl_c, stop_after: 0, ask_after: none)
+}
+
 test "one stop ends the command if its reader has stalled, and nothing else does" (
   key: Key,
   stop_after: Seconds,
   asks: Bool,
-) with Stdout = SlowReader { time_per_byte: 1h } {
+) with Stdout = SlowReader { ms_per_page: 3_600_000, began: Clock.monotonic() } {
   sim.set_max_delay(0ms)
   stop_at = stop_after * 1s + 500ms
   Signals.after(stop_at, key.signal)

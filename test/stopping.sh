@@ -26,3 +26,12 @@ replay=$!
 expect_ended_by_signal
 cmp out whole
 cmp err suggestion
+
+# The reader stalls, and the messages go to it too. One signal is still enough.
+timeout --foreground -s KILL 40 sh -c 'echo $$ > pid; exec "$@"' sh \
+  "$PROGRAM" trace > output 2>&1 &
+replay=$!
+exec 3< output
+read -r _ <&3
+kill -TERM "$(cat pid)"
+expect_ended_by_signal
