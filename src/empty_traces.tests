@@ -1,0 +1,129 @@
+// Runs the real main on traces that have no transitions.
+import server/scenarios { CommandResult }
+import ./helpers { run_on, two_guests }
+
+const elm = """
+  # This host's trace has lost a line.
+  7.00 elm mail 0 1 halted   runnable
+  7.02 elm mail 0 2 runnable running
+  8.50 elm mail 0 4 halted   runnable
+
+  """
+
+fn run(arguments: Str) -> CommandResult {
+  files: [(Str, [u8])] = [
+    ("ash.trace", two_guests),
+    ("elm.trace", elm),
+    ("fir.trace", ""),
+    ("oak.trace", "# The capture failed.\r\n\r\n  \n"),
+    ("yew.trace", "# Nothing was captured.\n"),
+  ]
+  run_on(files, "--speed 100000 --hiccups 0 {arguments}")
+}
+
+fn warning(name: Str) -> Text { "steal-ledger: {name} has no transitions\n" }
+
+test "an empty trace beside a good one is named" with scenarios {
+  expect run("ash.trace fir.trace") == CommandResult {
+    stdout: """
+      == Final ==
+      Seconds per vCPU
+      HOST  GUEST  VCPU     STEAL   RUNNING    HALTED  STEAL%  LAST STATE
+      ash   db        0  0.900000  1.100000  0.000000    45.0  halted since 102.000000
+      ash   web       0  0.400000  0.350000  0.000000    53.3  halted since 100.750000
+      ash   web       1  0.650000  0.550000  0.000000    54.2  halted since 101.300000
+
+      Seconds per guest
+      HOST  GUEST  VCPUS     STEAL   RUNNING    HALTED  STEAL%
+      ash   db         1  0.900000  1.100000  0.000000    45.0
+      ash   web        2  1.050000  0.900000  0.000000    53.8
+
+      Longest steal intervals
+      HOST  GUEST  VCPU       START         END     STEAL
+      ash   db        0  100.400000  101.300000  0.900000
+      ash   web       1  100.100000  100.750000  0.650000
+      ash   web       0  100.000000  100.400000  0.400000
+
+      Transitions that couldn't be placed: none
+
+      10 placed, 0 not placed, 0 repeats ignored
+
+      """,
+    stderr: warning("fir.trace"),
+  }
+}
+
+test "so is one with only comments and blank lines" with scenarios {
+  expect run("oak.trace elm.trace") == CommandResult {
+    exit_code: 1,
+    stdout: """
+      == Final ==
+      Seconds per vCPU
+      HOST  GUEST  VCPU     STEAL   RUNNING    HALTED  STEAL%  LAST STATE
+      elm   mail      0  0.020000  0.000000  0.000000   100.0  running since 7.020000
+
+      Seconds per guest
+      HOST  GUEST  VCPUS     STEAL   RUNNING    HALTED  STEAL%
+      elm   mail       1  0.020000  0.000000  0.000000   100.0
+
+      Longest steal intervals
+      HOST  GUEST  VCPU     START       END     STEAL
+      elm   mail      0  7.000000  7.020000  0.020000
+
+      Transitions that couldn't be placed
+      HOST  GUEST  VCPU  NUMBER      TIME  FROM    TO        WHY
+      elm   mail      0       4  8.500000  halted  runnable  held: number 3 hasn't arrived
+
+      2 placed, 1 not placed, 0 repeats ignored
+
+      """,
+    stderr: warning("oak.trace")
+      + "steal-ledger: some transitions are held for lost lines; try --write-off\n",
+  }
+}
+
+test "an empty trace by itself is named" with scenarios {
+  expect run("fir.trace") == CommandResult {
+    stdout: """
+      == Final ==
+      Seconds per vCPU: none
+
+      Seconds per guest: none
+
+      Longest steal intervals: none
+
+      Transitions that couldn't be placed: none
+
+      0 placed, 0 not placed, 0 repeats ignored
+
+      """,
+    stderr: warning("fir.trace"),
+  }
+}
+
+test "each is named, whatever the options" with scenarios {
+  expect run("--guest db --write-off fir.trace ash.trace yew.trace") == CommandResult {
+    stdout: """
+      == Final ==
+      Seconds per vCPU
+      HOST  GUEST  VCPU     STEAL   RUNNING    HALTED  UNCOUNTED  STEAL%  LAST STATE
+      ash   db        0  0.900000  1.100000  0.000000   0.000000    45.0  halted since 102.000000
+
+      Seconds per guest
+      HOST  GUEST  VCPUS     STEAL   RUNNING    HALTED  UNCOUNTED  STEAL%
+      ash   db         1  0.900000  1.100000  0.000000   0.000000    45.0
+
+      Longest steal intervals
+      HOST  GUEST  VCPU       START         END     STEAL
+      ash   db        0  100.400000  101.300000  0.900000
+
+      Gaps written off: none
+
+      Transitions that couldn't be placed: none
+
+      10 placed, 0 not placed, 0 repeats ignored, 0 gaps written off
+
+      """,
+    stderr: warning("fir.trace") + warning("yew.trace"),
+  }
+}
