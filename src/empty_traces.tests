@@ -1,6 +1,7 @@
 // Runs the real main on traces that have no transitions.
-import server/scenarios { CommandResult }
+import server/scenarios { CommandResult, start_command }
 import ./helpers { run_on, two_guests }
+import ./main
 
 const elm = """
   # This host's trace has lost a line.
@@ -126,4 +127,50 @@ test "each is named, whatever the options" with scenarios {
       """,
     stderr: warning("fir.trace") + warning("yew.trace"),
   }
+}
+
+test "one is named even if the guest is then missing" with scenarios {
+  expect run("--guest mail ash.trace fir.trace") == CommandResult {
+    exit_code: 2,
+    stderr: warning("fir.trace") + "steal-ledger: no trace has a guest named \"mail\"\n",
+  }
+}
+
+table Line  | text: Str                       | is_transition: Bool = false {
+  blank     | ""
+  spaces    | " \t\r"
+  comment   | "# 0 ash web 0 1 halted runnable"
+  indented  | "  #"
+  first     | "0 ash web 0 1 halted runnable" | true
+  held      | "0 ash web 0 9 halted runnable" | true
+  no_change | "0 elm mail 0 1 halted halted"  | true
+}
+
+type Name = ash | elm | fir | oak
+
+test "just the traces that have no transitions are named, once each, before the replay" (
+  lines: List<(Name, Line)>,
+  given: List<Name>,
+) with scenarios {
+  texts = Name.all.map(name => {
+    lines.filter(line => line.0 == name).map(line => line.1.text).join("\n")
+  })
+
+  var files: List<(Str, [u8])> = [
+    ("long", "0 yew db 0 1 halted running\n9 yew db 0 2 running halted"),
+  ]
+  for name in Name.all { files.push((name.name, texts[Int(name)].bytes)) }
+
+  var warnings = List<Text>()
+  for name in given {
+    if not lines.any(line => line.0 == name and line.1.is_transition) {
+      warnings.push_unique(warning(name.name))
+    }
+  }
+
+  scenarios.run(main.main, autostart: false, files: files, () => {
+    process = start_command("--write-off long {given.map(name => name.name).join(" ")}")
+    expect process.wait_for_exit(1s) == none and process.stderr() == warnings.join("")
+    expect process.wait_for_exit(1m) is not none and process.stderr() == warnings.join("")
+  })
 }

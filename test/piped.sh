@@ -110,3 +110,14 @@ until [ -s out ]; do sleep 0.01; done
 send QUIT
 finish
 expect_answers 2
+
+# A pipe has nothing left for a second reading, but that doesn't make it an empty trace.
+case="a pipe that's given twice"
+code=0
+cat trace | "$PROGRAM" --hiccups 0 --speed 1000 /dev/stdin /dev/stdin > out 2> err || code=$?
+expect_answers 0
+
+case="an empty pipe"
+true | "$PROGRAM" --hiccups 0 --speed 1000 trace /dev/stdin > out 2> err || code=$?
+[ "$code" = 0 ] && cmp -s out whole &&
+  [ "$(cat err)" = "steal-ledger: /dev/stdin has no transitions" ] || fail "expected a warning"
