@@ -20,10 +20,12 @@
 13. No steal interval of the chosen guest is left out of the longest in favor of a shorter one.
 14. Asking for a report never changes the final one. At worst, after Ctrl-\ while piped traces are being read, there's a refusal and no report.
 15. Once the replay has begun, one Ctrl-C or SIGTERM always leaves a whole stopped or final report, so long as the output is being read. A reader that has stalled never makes the command impossible to stop.
+16. Every trace that has no transitions is named, and no other is said to have none.
 
 ## Other rules
 - A malformed line stops the command before the replay, and is named by file and line.
 - The refusal of a trace that may be cut short comes without waiting for the pipe's writer, and takes the place of any other message about the traces or the guest.
+- Traces with no transitions are named once all have been read, so not if one is refused, but before an unknown guest is. A name that's given twice is one trace.
 - The hosts' clocks needn't agree. Each host's replay starts from the earliest of its vCPUs' lowest-numbered transitions. A transition whose time goes back past that arrives at once, and waits for its turn.
 - A hiccup loses a report or its receipt, and the runner retries 50 ms later on the trace's clock. Later transitions don't wait for it.
 - A shared number's turn comes as soon as the number before it has had its own, whether or not its transitions have arrived. So a report so far can show the state as unknown before it lists them.

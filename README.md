@@ -51,7 +51,7 @@ The exit code is 0 if every transition was placed, 1 if some weren't, 2 for a ba
 
 ## Traces
 
-Each line is one transition: `SECONDS HOST GUEST VCPU NUMBER FROM TO`. Lines end in LF or CR LF. Blank lines, and lines that begin with `#`, are skipped.
+Each line is one transition: `SECONDS HOST GUEST VCPU NUMBER FROM TO`. Lines end in LF or CR LF. Blank lines, and lines that begin with `#`, are skipped. If a trace has no other lines, a line on standard error names it, before the replay, and says that it `has no transitions`. That changes neither the report nor the exit code.
 
 - SECONDS is the time on the host's clock, from 0 to 100000000000, with at most 6 decimal places.
 - NUMBER counts that vCPU's transitions, from 1.

@@ -1,4 +1,5 @@
 // Runs the real main on traces that have no transitions.
+import sim
 import server/scenarios { CommandResult, start_command }
 import ./helpers { run_on, two_guests }
 import ./main
@@ -152,6 +153,7 @@ test "just the traces that have no transitions are named, once each, before the 
   lines: List<(Name, Line)>,
   given: List<Name>,
 ) with scenarios {
+  sim.set_max_delay(0ms)  // Reading the files takes no time, however many there are.
   texts = Name.all.map(name => {
     lines.filter(line => line.0 == name).map(line => line.1.text).join("\n")
   })

@@ -20,7 +20,7 @@ pub const two_guests = """
 
 pub fn traces_of(text: Str) -> Traces {
   var traces = Traces.new()
-  for line in text.lines() { traces.add_line(line) }
+  for line in text.lines() { _ = traces.add_line(line) }
   traces
 }
 

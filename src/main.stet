@@ -50,34 +50,40 @@ claim before report.render(books, _) {
   any runner.plan(traces, _) returned _ { books.census.is_of(traces) }
 }
 
-fn read_traces(files: [cli.File]) -> Traces {
-  var traces = Traces.new()
+// `has_transitions` goes by name, since a pipe that's given twice has nothing the second time.
+data Reading { traces: Traces = Traces.new(), has_transitions: Map<Text, Bool> = Map() }
+
+fn read_traces(files: [cli.File]) -> Reading {
+  var traces = Traces.new(), has_transitions = Map<Text, Bool>()
   for file in files {
+    edit has_any = has_transitions.get_or_insert(file.text(), false)
     var line_number = 0
     io.reader(file.path()).each_line(line => {
       line_number += 1
-      traces.add_line(line) catch problem {
+      is_transition = traces.add_line(line) catch problem {
         fail Failure.bad_trace("{file.text()}:{line_number}: {problem.message}")
       }
+
+      if is_transition { has_any = true }
     }) catch io.Error(e) {
       fail Failure.bad_trace("{e}")
     }
   }
 
-  traces
+  Reading { traces, has_transitions }
 }
 
 // Ctrl-\ also ends the writer of a pipe, and nothing shows that a pipe was cut short. So if there's
 // one, the key refuses the traces, whatever was made of them. Other requests may have to be taken
 // from the queue to find out, and the second result says if any was.
-fn read_uncut_traces(files: [cli.File], asks: Asks) -> (Traces, Bool) {
+fn read_uncut_traces(files: [cli.File], asks: Asks) -> (Reading, Bool) {
   if not files.any(file => is_pipe(file)) { return (read_traces(files), false) }
 
   var problem: Failure? = none
-  (traces, early) = tasks.race(
+  (reading, early) = tasks.race(
     () => read_traces(files) catch e {
       problem = e
-      Traces.new()
+      Reading {}
     },
     () => asks.take_until_quit(forever),
   )
@@ -86,7 +92,7 @@ fn read_uncut_traces(files: [cli.File], asks: Asks) -> (Traces, Bool) {
   heard = early.union(asks.take_until_quit(0s))
   if heard.has(:quit) { fail Failure.cut_short }
   if problem is some(failure) { fail failure }
-  (traces, not heard.is_empty())
+  (reading, not heard.is_empty())
 }
 
 // A file that can't be looked at is reported when it's read.
@@ -179,7 +185,13 @@ fn run(options: Options, asks: Asks) -> u8 {
   }
 
   pace = Pace { speed: options.speed, hiccups: options.hiccups, seed: options.seed }
-  (traces, was_asked) = read_uncut_traces(options.traces, asks)
+  (Reading { traces, has_transitions }, was_asked) = read_uncut_traces(options.traces, asks)
+  for name, has_any in has_transitions {
+    if not has_any {
+      Log.line("steal-ledger: {system.unquoted_line(name)} has no transitions")
+    }
+  }
+
   guest = options.guest?.text()
   if guest is some(name) and not traces.has_guest(name) { fail Failure.unknown_guest(name) }
 

@@ -301,7 +301,8 @@ test "losing lines never makes up time" (steps: List<(Cpu, Few, Bool)>, lost: Li
     [("trace", trace.join("\n"))],
     "--write-off --speed 100 --hiccups 50 --seed {seed} --show-windows trace",
   )
-  expect outcome.exit_code == 0 and outcome.stderr == ""
+  warning = if trace.is_empty() { "steal-ledger: trace has no transitions\n" } else { "" }
+  expect outcome.exit_code == 0 and outcome.stderr == warning
   expect outcome.stdout.contains("\n{trace.size} placed, 0 not placed, ")
 
   // Each window has just what the scheduler did in its seconds.

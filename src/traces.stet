@@ -18,12 +18,14 @@ pub type Traces { pub readonly by_vcpu: Map<VcpuId, List<Transition>> = Map() }
 
 pub fn Traces.new() -> Traces { Traces {} }
 
-pub fn Traces.add_line(edit self, line: [u8]) {
+// Returns false for a comment or a blank line.
+pub fn Traces.add_line(edit self, line: [u8]) -> Bool {
   content = line.trim()
   if content.has('\r') { fail Problem.bare_cr }  // A comment would hide the lines after it.
-  if content.is_empty() or content.starts_with("#") { return }
+  if content.is_empty() or content.starts_with("#") { return false }
   (vcpu, transition) = parse_line(line.utf8() else fail Problem.not_utf8)
   @by_vcpu.get_or_insert(vcpu, []).push(transition)
+  true
 }
 
 pub fn Traces.has_guest(self, name: Str) -> Bool { @by_vcpu.any((vcpu, _) => vcpu.guest == name) }

@@ -86,5 +86,5 @@ test "a damaged line is read or refused, without a panic" (position: u8, byte: u
   var line = copy "12.000345 ash web 0 17 halted runnable".bytes, traces = Traces.new()
   at = Int(position) % line.size
   if byte is some(new) { line[at] = new } else { line.truncate(at) }
-  traces.add_line(line) catch _ { expect traces.by_vcpu.is_empty() }
+  _ = traces.add_line(line) catch _ { expect traces.by_vcpu.is_empty() }
 }
