@@ -1,7 +1,7 @@
 // Runs the real main with --guest.
 import unix { SignalKind }
 import server/scenarios { CommandResult, start_command }
-import ./helpers { run_on }
+import ./helpers { run_on, two_guests }
 import ./main
 
 const ash = """
@@ -238,6 +238,40 @@ test "any name that a trace can give may be chosen" with scenarios {
   outcome = run_on([("trace", trace)], "--guest {name} trace")
   expect outcome.exit_code == 0
   expect outcome.stdout.contains("\nash   {name} ") and not outcome.stdout.contains("web")
+}
+
+const refusal = "steal-ledger: --guest: can be given only once (see --help)\n"
+
+test "a second --guest is refused, even with the same name" with scenarios {
+  options = each("--guest web --guest db", "--guest web --longest 1 --guest web")
+  outcome = run_on([("ash.trace", two_guests)], "--speed 100000 --hiccups 0 {options} ash.trace")
+  expect outcome == CommandResult { exit_code: 2, stderr: refusal }
+}
+
+test "another option may still be repeated, and its last value is used" with scenarios {
+  arguments = "--speed 100000 --hiccups 0 --longest 3 --guest web --longest 1 ash.trace"
+  expect run_on([("ash.trace", two_guests)], arguments) == CommandResult {
+    stdout: """
+      == Final ==
+      Seconds per vCPU
+      HOST  GUEST  VCPU     STEAL   RUNNING    HALTED  STEAL%  LAST STATE
+      ash   web       0  0.400000  0.350000  0.000000    53.3  halted since 100.750000
+      ash   web       1  0.650000  0.550000  0.000000    54.2  halted since 101.300000
+
+      Seconds per guest
+      HOST  GUEST  VCPUS     STEAL   RUNNING    HALTED  STEAL%
+      ash   web        2  1.050000  0.900000  0.000000    53.8
+
+      Longest steal intervals
+      HOST  GUEST  VCPU       START         END     STEAL
+      ash   web       1  100.100000  100.750000  0.650000
+
+      Transitions that couldn't be placed: none
+
+      10 placed, 0 not placed, 0 repeats ignored
+
+      """,
+  }
 }
 
 test "the final report hides no other guest's unplaced transitions" with scenarios {
