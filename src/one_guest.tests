@@ -248,6 +248,25 @@ test "a second --guest is refused, even with the same name" with scenarios {
   expect outcome == CommandResult { exit_code: 2, stderr: refusal }
 }
 
+table Argument | text: Str         | chooses: Bool = false {
+  web          | "--guest web"     | true
+  db           | "--guest=db"      | true
+  unknown      | "--guest="        | true
+  dashed       | "--guest --guest" | true
+  longest      | "--longest 1"
+  write_off    | "--write-off"
+  trace        | "ash.trace"
+}
+
+test "a command line is refused for its guests just if it chooses more than one" (
+  arguments: List<Argument>,
+) with scenarios {
+  line = arguments.map(argument => argument.text).join(" ")
+  outcome = run_on([("ash.trace", two_guests)], "--speed 100000 ash.trace {line}")
+  is_refused = outcome == CommandResult { exit_code: 2, stderr: refusal }
+  expect is_refused == (arguments.count(argument => argument.chooses) > 1)
+}
+
 test "another option may still be repeated, and its last value is used" with scenarios {
   arguments = "--speed 100000 --hiccups 0 --longest 3 --guest web --longest 1 ash.trace"
   expect run_on([("ash.trace", two_guests)], arguments) == CommandResult {
