@@ -98,7 +98,7 @@ Lines that were lost after a vCPU's highest number can't be noticed.
 
 ## One guest
 
-`--guest NAME` narrows the tables to one guest, and `--longest` then picks from its intervals alone. NAME is the whole name, exactly as the traces spell it. If several hosts have a guest of that name, each is shown, as a separate guest. If no trace has one, the command says so and exits with 2, before the replay.
+`--guest NAME` narrows the tables to one guest, and `--longest` then picks from its intervals alone. NAME is the whole name, exactly as the traces spell it. If several hosts have a guest of that name, each is shown, as a separate guest. If no trace has one, the command says so and exits with 2, before the replay. A second `--guest` is refused too, even with the same name.
 
     $ tmp/main --guest web --longest 2 samples/ash.trace
     == Final ==

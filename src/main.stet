@@ -26,12 +26,15 @@ data Options {
   window: Window = 1s,         // the length of a window
   show_windows: Bool,          // also list each vCPU's windows
   write_off: Bool,             // count what follows lost lines, and list the gaps
-  guest: cli.AnyText?,         // report on just the guests with this name
+  guest: GuestNames,           // report on just the guests with this name
 }
 
 Options is cli.Cli { traces as "TRACE", guest as "--guest NAME" }
 
 type TraceFiles = List<cli.File> where it.size > 0, "needs at least one file"
+
+// It's a list because the parser would otherwise keep just the last name.
+type GuestNames = List<cli.AnyText> where it.size <= 1, "can be given only once"
 
 type Window = Duration where 1us <= it <= 100_000_000_000s, "must be from 1us to 100000000000s"
 
@@ -160,7 +163,7 @@ fn run(options: Options, asks: Asks) -> u8 {
   claim if succeeds {
     last report.render(reported, layout) returned text
       and (layout.stage == :final or Signals.exit_with_signal called)
-      and layout.guest == options.guest?.text()
+      and layout.guest == options.guest.first()?.text()
       and last output.print(printed, _) returned _
       and printed.ends_with(text)
       and any replay(_, replayed, _, _, _, _) returned stopped_by {
@@ -179,7 +182,7 @@ fn run(options: Options, asks: Asks) -> u8 {
 
   // There's no replay for a name that no trace gives a guest.
   claim before runner.plan(traces, _) {
-    if options.guest is some(name) {
+    if options.guest.first() is some(name) {
       any vcpu, _ in traces.by_vcpu { vcpu.guest == name.text() }
     }
   }
@@ -192,7 +195,7 @@ fn run(options: Options, asks: Asks) -> u8 {
     }
   }
 
-  guest = options.guest?.text()
+  guest = options.guest.first()?.text()
   if guest is some(name) and not traces.has_guest(name) { fail Failure.unknown_guest(name) }
 
   var books = Books.new(options.window.micros(), Census.of(traces, options.write_off))
@@ -220,13 +223,25 @@ fn report_error(exit_code: u8, message: Str) -> u8 {
   io.report(exit_code, "steal-ledger: {system.unquoted_line(message)}")
 }
 
+// The parser says of any list that it can be repeated, but --guest can't.
+fn print_help(lines: [LogLine]) -> u8 {
+  for line in lines {
+    Console.print(line.unquoted().trim_suffix(" (can be repeated)"))
+  }
+
+  0
+}
+
 fn main() -> u8 {
   claim run called or cli.read<Options> failed _
   claim every run(_, _) returned exit_code { result == exit_code }
   claim if run failed _ { result == 2 or result == 3 }
 
   asks = Asks.open()
-  options = cli.read<Options>("steal-ledger") catch e { return cli.report(e) }
+  options = cli.read<Options>("steal-ledger", prints_help: false) catch e {
+    return if e.reason is :help { print_help(e.help) } else { cli.report(e) }
+  }
+
   run(options, asks) catch failure {
     match failure {
       Failure(:bad_trace(message)) => report_error(2, message)

@@ -267,6 +267,12 @@ test "a command line is refused for its guests just if it chooses more than one"
   expect is_refused == (arguments.count(argument => argument.chooses) > 1)
 }
 
+test "the help doesn't offer a second --guest" with scenarios {
+  outcome = run("--help")
+  expect outcome.exit_code == 0
+  expect outcome.stdout.contains("\n  --guest NAME    report on just the guests with this name\n")
+}
+
 test "another option may still be repeated, and its last value is used" with scenarios {
   arguments = "--speed 100000 --hiccups 0 --longest 3 --guest web --longest 1 ash.trace"
   expect run_on([("ash.trace", two_guests)], arguments) == CommandResult {
