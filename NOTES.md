@@ -1,8 +1,7 @@
 # Notes
 
 ## Open questions
-1. Should `--guest` hide other guests' unplaced transitions and gaps for good? Its ticket gives every table rows for the chosen guest alone, but doesn't name rule 5, that each unplaced transition is reported with its reason, or rule 11, that the final report lists every gap. Those rules are kept. So a final or stopped report lists every guest's unplaced transitions, and a final one lists every guest's gaps. If the last line's counts are enough for other guests, both rules need that exception.
-2. When has a reader stalled? The ticket on stopping doesn't say, so the 5 s that a stop already allowed are kept, counted from the signal or from when the output last took anything. A full pipe makes room 4 KB at a time, so a reader that's slower than about 800 bytes a second counts as stalled, and so does a pager that's left on one screen. The alternative is to wait for any reader until a second signal comes.
+1. When has a reader stalled? The ticket on stopping doesn't say, so the 5 s that a stop already allowed are kept, counted from the signal or from when the output last took anything. A full pipe makes room 4 KB at a time, so a reader that's slower than about 800 bytes a second counts as stalled, and so does a pager that's left on one screen. The alternative is to wait for any reader until a second signal comes.
 
 ## Rules that must always hold
 1. Recording the same transition twice changes nothing.
