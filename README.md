@@ -172,10 +172,12 @@ The rules above hold, except where these narrow a list:
 ## What's only tested
 
 - Reading the traces, the pace of the replay, how often hiccups happen, and that the options other than `--window`, `--write-off` and `--guest` have their effect.
-- The rest of `--guest`, including that it accepts any name that a trace has. On generated traces, each report with the option is compared with the one without.
+- The rest of `--guest`, including that it accepts any name that a trace has, and refuses a second. On generated traces, each report with the option is compared with the one without.
 - That the whole final report and the exit code are the same at any pace, and in any order of files and lines. What's proved is that the ledgers are.
 - That every report but the final one says what's still to arrive.
 - The signals, that a report so far is printed, and that asking often doesn't stall the replay. One test of the whole command sees a transition held in one report so far, and counted in the next.
+- That one Ctrl-C or SIGTERM leaves a whole report, and stops the command if its reader has stalled. That's tried at drawn times, with readers of drawn speeds. `slow/stopping.sh`, which is run by hand, tries it with reports that take many seconds to make.
+- The refusal after Ctrl-\, with a real pipe that's cut at many points, and which traces are said to have no transitions.
 - The report's tables per vCPU, per guest and per window, the order of rows that tie, and the wording. The tables per vCPU and per guest, the longest intervals and the list of transitions that weren't placed, with its reasons and its order, are compared with a model, on generated traces.
 - A gap's START, END and SECONDS, and the UNCOUNTED columns. The gaps' rows and each vCPU's UNCOUNTED are compared with the model too.
 - When `--write-off` is suggested, and that a gap's size costs nothing.
