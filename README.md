@@ -34,7 +34,9 @@ During the replay, Ctrl-\ or SIGUSR1 prints a report so far. Ctrl-C or SIGTERM p
 
     12 placed, 1 not placed, 3 repeats ignored, 40 still to arrive
 
-Once the replay is over, Ctrl-C or SIGTERM lets the final report be printed whole. Either way, the command takes as long as its report needs, and then ends by that signal. A second Ctrl-C ends it at once. It gives the report up, and says so, only if its output takes nothing for 5 s after the signal.
+Once the replay is over, Ctrl-C or SIGTERM lets the final report be printed whole. Either way, the command takes as long as its report needs, and then ends by that signal. A second Ctrl-C ends it at once. It gives the report up, and says so, only if its output takes nothing for 5 s after the signal. A pager that's left on one screen counts as stalled, and so does a pipe that's read at less than about 800 bytes a second.
+
+With `| tee log`, Ctrl-\ or Ctrl-C ends `tee` too, and the report is lost, with exit code 3. Send SIGUSR1 or SIGTERM to the command alone.
 
 | Option | Default | Meaning |
 |-|-|-|
@@ -66,6 +68,8 @@ Times are believed. If one is far ahead, or a vCPU's first is far too early, the
 A trace may be a pipe, but nothing shows whether a pipe was cut short, and Ctrl-\ ends its writer. So **if Ctrl-\ (SIGQUIT) comes before the traces have all been read, and any of them is a pipe, there's no report.** The command says that a trace may be cut short, and exits with 2. SIGUSR1 is always safe, and is answered once the replay begins. A writer that dies for another reason can't be noticed.
 
 The lines may be in any order, and in any of the files. The traces are kept in memory: ten million transitions take about 800 MB. Those that can't be placed take more, about 600 MB a million, and so do gaps that are written off.
+
+Windows take memory: 3.2 million transitions took 4.5 GB with `--show-windows --window 1ms`, against 250 MB without. So do hiccups. At `--speed 1000`, a million transitions took 1.6 GB and 37 s with `--hiccups 99`, against 80 MB and 1 s by default.
 
 ## Lost lines
 

@@ -47,7 +47,7 @@ pub fn render(books: Books, layout: Layout) -> Text {
   }
 
   // Whichever guest is chosen, the final report has to list every gap, and a run's last report
-  // every transition that isn't placed. Those are rules 11 and 5 in NOTES.md.
+  // every transition that isn't placed.
   if books.census.writes_off {
     sections.push(gap_section(books, if layout.stage == :final { vcpus } else { chosen }))
   }
