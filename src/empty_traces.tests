@@ -1,8 +1,7 @@
 // Runs the real main on traces that have no transitions.
 import sim
-import server/scenarios { CommandResult, start_command }
-import ./helpers { run_on, two_guests }
-import ./main
+import server/scenarios { CommandResult }
+import ./helpers { run_fast, start_on, suggestion, two_guests }
 
 const elm = """
   # This host's trace has lost a line.
@@ -12,21 +11,18 @@ const elm = """
 
   """
 
-fn run(arguments: Str) -> CommandResult {
-  files: [(Str, [u8])] = [
-    ("ash.trace", two_guests),
-    ("elm.trace", elm),
-    ("fir.trace", ""),
-    ("oak.trace", "# The capture failed.\r\n\r\n  \n"),
-    ("yew.trace", "# Nothing was captured.\n"),
-  ]
-  run_on(files, "--speed 100000 --hiccups 0 {arguments}")
-}
+const files: [(Str, [u8])] = [
+  ("ash.trace", two_guests),
+  ("elm.trace", elm),
+  ("fir.trace", ""),
+  ("oak.trace", "# The capture failed.\r\n\r\n  \n"),
+  ("yew.trace", "# Nothing was captured.\n"),
+]
 
 fn warning(name: Str) -> Text { "steal-ledger: {name} has no transitions\n" }
 
 test "an empty trace beside a good one is named" with scenarios {
-  expect run("ash.trace fir.trace") == CommandResult {
+  expect run_fast(files, "ash.trace fir.trace") == CommandResult {
     stdout: """
       == Final ==
       Seconds per vCPU
@@ -56,7 +52,7 @@ test "an empty trace beside a good one is named" with scenarios {
 }
 
 test "so is one with only comments and blank lines" with scenarios {
-  expect run("oak.trace elm.trace") == CommandResult {
+  expect run_fast(files, "oak.trace elm.trace") == CommandResult {
     exit_code: 1,
     stdout: """
       == Final ==
@@ -79,13 +75,12 @@ test "so is one with only comments and blank lines" with scenarios {
       2 placed, 1 not placed, 0 repeats ignored
 
       """,
-    stderr: warning("oak.trace")
-      + "steal-ledger: some transitions are held for lost lines; try --write-off\n",
+    stderr: warning("oak.trace") + suggestion,
   }
 }
 
 test "an empty trace by itself is named" with scenarios {
-  expect run("fir.trace") == CommandResult {
+  expect run_fast(files, "fir.trace") == CommandResult {
     stdout: """
       == Final ==
       Seconds per vCPU: none
@@ -104,7 +99,7 @@ test "an empty trace by itself is named" with scenarios {
 }
 
 test "each is named, whatever the options" with scenarios {
-  expect run("--guest db --write-off fir.trace ash.trace yew.trace") == CommandResult {
+  expect run_fast(files, "--guest db --write-off fir.trace ash.trace yew.trace") == CommandResult {
     stdout: """
       == Final ==
       Seconds per vCPU
@@ -131,7 +126,7 @@ test "each is named, whatever the options" with scenarios {
 }
 
 test "one is named even if the guest is then missing" with scenarios {
-  expect run("--guest mail ash.trace fir.trace") == CommandResult {
+  expect run_fast(files, "--guest mail ash.trace fir.trace") == CommandResult {
     exit_code: 2,
     stderr: warning("fir.trace") + "steal-ledger: no trace has a guest named \"mail\"\n",
   }
@@ -158,10 +153,10 @@ test "just the traces that have no transitions are named, once each, before the 
     lines.filter(line => line.0 == name).map(line => line.1.text).join("\n")
   })
 
-  var files: List<(Str, [u8])> = [
+  var drawn: List<(Str, [u8])> = [
     ("long", "0 yew db 0 1 halted running\n9 yew db 0 2 running halted"),
   ]
-  for name in Name.all { files.push((name.name, texts[Int(name)].bytes)) }
+  for name in Name.all { drawn.push((name.name, texts[Int(name)].bytes)) }
 
   var warnings = List<Text>()
   for name in given {
@@ -170,8 +165,7 @@ test "just the traces that have no transitions are named, once each, before the 
     }
   }
 
-  scenarios.run(main.main, autostart: false, files: files, () => {
-    process = start_command("--write-off long {given.map(name => name.name).join(" ")}")
+  start_on(drawn, "--write-off long {given.map(name => name.name).join(" ")}", process => {
     expect process.wait_for_exit(1s) == none and process.stderr() == warnings.join("")
     expect process.wait_for_exit(1m) is not none and process.stderr() == warnings.join("")
   })

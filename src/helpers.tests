@@ -1,4 +1,5 @@
-import server/scenarios { CommandResult, run_command }
+// What the tests of several modules share.
+import server/scenarios { CommandResult, HostProcess, run_command, start_command }
 import ./main
 import ./traces { Traces }
 
@@ -24,11 +25,26 @@ pub fn traces_of(text: Str) -> Traces {
   traces
 }
 
+pub const suggestion = "steal-ledger: some transitions are held for lost lines; try --write-off\n"
+
+// Runs the scene on a simulated machine that has the real main and these files.
+fn with_files(files: [(Str, [u8])], scene: fn()) {
+  scenarios.run(main.main, autostart: false, files: files, scene)
+}
+
+// Starts the command, and hands it to the scene while it's running.
+pub fn start_on(files: [(Str, [u8])], arguments: Str, scene: fn(HostProcess)) {
+  with_files(files, () => scene(start_command(arguments)))
+}
+
+// Runs the command to its end.
 pub fn run_on(files: [(Str, [u8])], arguments: Str) -> CommandResult {
   var outcome = CommandResult {}
-  scenarios.run(main.main, autostart: false, files: files, () => {
-    outcome = run_command(arguments)
-  })
-
+  with_files(files, () => { outcome = run_command(arguments) })
   outcome
+}
+
+// The same, with hardly any waiting, and no hiccups to add to the count of repeats.
+pub fn run_fast(files: [(Str, [u8])], arguments: Str) -> CommandResult {
+  run_on(files, "--speed 100000 --hiccups 0 {arguments}")
 }

@@ -3,8 +3,8 @@ import sim
 import sockets { FakeSignals }
 import system { FakeDisk, FakeEnv, FakeStdout }
 import unix { SignalKind }
-import server/scenarios { CommandResult, run_command, start_command }
-import ./helpers { traces_of }
+import server/scenarios { CommandResult }
+import ./helpers { run_on, start_on, traces_of }
 
 const ash = """
   10 ash web 0 1 halted runnable
@@ -43,53 +43,41 @@ const both_hosts = """
 
   """
 
-fn with_tool(scene: fn()) {
-  files: [(Str, [u8])] = [
-    ("ash", ash),
-    ("elm", elm),
-    ("empty", ""),
-    ("gap", "20 ash web 0 5 runnable running\n"),
-    ("damaged", "# A comment.\n20 ash web 0 4 halted asleep\n"),
-  ]
-  scenarios.run(main, autostart: false, files: files, scene)
-}
+const files: [(Str, [u8])] = [
+  ("ash", ash),
+  ("elm", elm),
+  ("empty", ""),
+  ("gap", "20 ash web 0 5 runnable running\n"),
+  ("damaged", "# A comment.\n20 ash web 0 4 halted asleep\n"),
+]
 
 test "the traces of several hosts make one report" with scenarios {
-  with_tool(() => {
-    expect run_command("--hiccups 0 ash elm")
-      == CommandResult { stdout: "{both_hosts}7 placed, 0 not placed, 0 repeats ignored\n" }
-  })
+  expect run_on(files, "--hiccups 0 ash elm")
+    == CommandResult { stdout: "{both_hosts}7 placed, 0 not placed, 0 repeats ignored\n" }
 }
 
 test "a trace that's given twice is counted once" with scenarios {
-  with_tool(() => {
-    expect run_command("--hiccups 0 ash elm ash")
-      == CommandResult { stdout: "{both_hosts}7 placed, 0 not placed, 5 repeats ignored\n" }
-  })
+  expect run_on(files, "--hiccups 0 ash elm ash")
+    == CommandResult { stdout: "{both_hosts}7 placed, 0 not placed, 5 repeats ignored\n" }
 }
 
 test "hiccups change nothing but the number of repeats" with scenarios {
   seed = each(1..6)
-  with_tool(() => {
-    outcome = run_command("--hiccups 90 --seed {seed} ash elm")
-    expect outcome.exit_code == 0
-    expect outcome.stdout.starts_with("{both_hosts}7 placed, 0 not placed, ")
-    expect not outcome.stdout.ends_with(" 0 repeats ignored\n")
-  })
+  outcome = run_on(files, "--hiccups 90 --seed {seed} ash elm")
+  expect outcome.exit_code == 0
+  expect outcome.stdout.starts_with("{both_hosts}7 placed, 0 not placed, ")
+  expect not outcome.stdout.ends_with(" 0 repeats ignored\n")
 }
 
 test "an empty trace makes an empty report" with scenarios {
-  with_tool(() => {
-    outcome = run_command("empty")
-    expect outcome.exit_code == 0
-      and outcome.stdout.starts_with("== Final ==\nSeconds per vCPU: none\n")
-  })
+  outcome = run_on(files, "empty")
+  expect outcome.exit_code == 0
+    and outcome.stdout.starts_with("== Final ==\nSeconds per vCPU: none\n")
 }
 
 test "the replay takes as long as the trace, divided by the speed" with scenarios {
   (arguments, length) = each(("ash", 8s), ("--speed 4 ash", 2s))
-  with_tool(() => {
-    process = start_command(arguments)
+  start_on(files, arguments, process => {
     expect process.wait_for_exit(length - 500ms) == none
     expect process.wait_for_exit(1s) == 0
   })
@@ -103,8 +91,7 @@ test "a replay runs to its end, however long the operator is silent" with scenar
     {last / 2} ash web 0 2 runnable running
     {last} ash web 0 3 running halted
     """
-  scenarios.run(main, autostart: false, files: [("trace", trace)], () => {
-    process = start_command("--hiccups 0 trace")
+  start_on([("trace", trace)], "--hiccups 0 trace", process => {
     expect process.wait_for_exit(last * 1s + 1s) == 0
     expect process.stdout().ends_with("\n3 placed, 0 not placed, 0 repeats ignored\n")
   })
@@ -118,8 +105,7 @@ test "a time that goes back to 0 is reported, and doesn't hold up its host" with
     1790000000 ash db 0 1 halted runnable
     1790000002 ash db 0 2 runnable running
     """
-  scenarios.run(main, autostart: false, files: [("trace", trace)], () => {
-    process = start_command("--hiccups 0 trace")
+  start_on([("trace", trace)], "--hiccups 0 trace", process => {
     expect process.wait_for_exit(3s) == 1
     expect process.stdout().contains("earlier than the last one placed, at 1790000001.000000\n")
     expect process.stdout().ends_with("\n4 placed, 1 not placed, 0 repeats ignored\n")
@@ -128,8 +114,7 @@ test "a time that goes back to 0 is reported, and doesn't hold up its host" with
 
 test "the operator gets a report so far on request, and the replay goes on" with scenarios {
   signal = each(SignalKind.usr1, SignalKind.quit)
-  with_tool(() => {
-    process = start_command("--hiccups 0 ash elm")
+  start_on(files, "--hiccups 0 ash elm", process => {
     scenarios.wait(1s)
     process.signal(signal)
     scenarios.wait(3s)
@@ -170,8 +155,7 @@ fn seed_that_opens_a_gap() -> Int {
 test "a report so far lists a held transition, and counts it once the gap is filled"
     with scenarios {
   seed = seed_that_opens_a_gap()
-  scenarios.run(main, autostart: false, files: [("trace", short_run)], () => {
-    process = start_command("--hiccups 50 --seed {seed} trace")
+  start_on([("trace", short_run)], "--hiccups 50 --seed {seed} trace", process => {
     scenarios.wait(1055ms)
     process.signal(:usr1)
     scenarios.wait(1s)
@@ -278,8 +262,7 @@ test "a replay runs to its end, even if a wait for the operator's signals fails"
 }
 
 test "the replay stops if a report so far can't be written" with scenarios {
-  with_tool(() => {
-    process = start_command("ash")
+  start_on(files, "ash", process => {
     process.close_output()
     scenarios.wait(1s)
     process.signal(:usr1)
@@ -289,8 +272,7 @@ test "the replay stops if a report so far can't be written" with scenarios {
 
 test "a replay that's stopped prints what it has, and ends by the signal" with scenarios {
   (signal, exit_code) = each((SignalKind.int, 130), (SignalKind.term, 143))
-  with_tool(() => {
-    process = start_command("--hiccups 0 ash elm")
+  start_on(files, "--hiccups 0 ash elm", process => {
     scenarios.wait(3s)
     process.signal(signal)
     expect process.wait_for_exit(1s) == exit_code
@@ -302,8 +284,7 @@ test "a replay that's stopped prints what it has, and ends by the signal" with s
 
 test "a request for a report may come just as the replay is stopped, or ends" with scenarios {
   (asked_after, stop) = each<(Duration, SignalKind?)>((3s, :int), (8s, none))
-  with_tool(() => {
-    process = start_command("--hiccups 0 ash")
+  start_on(files, "--hiccups 0 ash", process => {
     scenarios.wait(asked_after - 1ms)
     process.signal(:usr1)
     if stop is some(signal) { process.signal(signal) }
@@ -340,42 +321,35 @@ test "a request that comes while ordinary files are read is answered in the repl
 }
 
 test "the options choose what's listed" with scenarios {
-  with_tool(() => {
-    text = run_command("--longest 0 --show-windows --window 4s ash").stdout
-    expect text.contains("0  10.000000  12.000000  2.000000  0.000000  0.000000   100.0  closed\n")
-    expect text.contains("0  16.000000  18.000000  0.000000  2.000000  0.000000     0.0  open\n")
-    expect not text.contains("Longest")
-  })
+  text = run_on(files, "--longest 0 --show-windows --window 4s ash").stdout
+  expect text.contains("0  10.000000  12.000000  2.000000  0.000000  0.000000   100.0  closed\n")
+  expect text.contains("0  16.000000  18.000000  0.000000  2.000000  0.000000     0.0  open\n")
+  expect not text.contains("Longest")
 }
 
 test "the exit code is 1 if a transition couldn't be placed" with scenarios {
-  with_tool(() => {
-    outcome = run_command("ash gap")
-    expect outcome.exit_code == 1 and outcome.stdout.contains("held: number 4 hasn't arrived\n")
-  })
+  outcome = run_on(files, "ash gap")
+  expect outcome.exit_code == 1 and outcome.stdout.contains("held: number 4 hasn't arrived\n")
 }
 
 test "the exit code is 2 for a bad trace or a bad option, and nothing is replayed" with scenarios {
-  with_tool(() => {
-    expect run_command("ash damaged") == CommandResult {
-      exit_code: 2,
-      stderr: "steal-ledger: damaged:2: a state must be runnable, running or halted\n",
-    }
+  expect run_on(files, "ash damaged") == CommandResult {
+    exit_code: 2,
+    stderr: "steal-ledger: damaged:2: a state must be runnable, running or halted\n",
+  }
 
-    expect run_command("ash oak")
-      == CommandResult { exit_code: 2, stderr: "steal-ledger: \"oak\": no such file or folder\n" }
-    for arguments in [
-      "", "--speed 0 ash", "--hiccups 100 ash", "--window 0s ash", "--longest -1 ash",
-    ] {
-      outcome = run_command(arguments)
-      expect outcome.exit_code == 2 and outcome.stdout == ""
-    }
-  })
+  expect run_on(files, "ash oak")
+    == CommandResult { exit_code: 2, stderr: "steal-ledger: \"oak\": no such file or folder\n" }
+  for arguments in [
+    "", "--speed 0 ash", "--hiccups 100 ash", "--window 0s ash", "--longest -1 ash",
+  ] {
+    outcome = run_on(files, arguments)
+    expect outcome.exit_code == 2 and outcome.stdout == ""
+  }
 }
 
 test "the exit code is 3 if the report can't be written" with scenarios {
-  with_tool(() => {
-    process = start_command("ash")
+  start_on(files, "ash", process => {
     process.close_output()
     expect process.wait_for_exit(1m) == 3
   })

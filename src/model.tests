@@ -1,8 +1,7 @@
 // Compares the whole program with the spec's words, on generated traces.
 import random
-import server/scenarios { run_command, start_command }
-import ./helpers { run_on }
-import ./main
+import server/scenarios
+import ./helpers { run_on, start_on }
 import ./runner { Pace }
 import ./transition { State }
 
@@ -22,14 +21,8 @@ fn option(writes_off: Bool) -> Str {
 
 // Returns the report on these lines of trace.
 fn replay(lines: [Text], seed: u8, writes_off: Bool = false) -> Text {
-  var output = ""
-  scenarios.run(main.main, autostart: false, files: [("trace", lines.join("\n"))], () => {
-    output = run_command(
-      "--speed 100 --hiccups 50 --seed {seed} --longest 3 {option(writes_off)}trace"
-    ).stdout
-  })
-
-  output
+  arguments = "--speed 100 --hiccups 50 --seed {seed} --longest 3 {option(writes_off)}trace"
+  run_on([("trace", lines.join("\n"))], arguments).stdout
 }
 
 // Returns the rows of one table, with single spaces, and without the columns after `width`.
@@ -320,10 +313,8 @@ test "losing lines never makes up time" (steps: List<(Cpu, Few, Bool)>, lost: Li
 fn outcome(lines: [Text], split: Size, pace: Pace, writes_off: Bool) -> (Int, Text) {
   files: [(Str, [u8])] = [("a", lines[..split].join("\n")), ("b", lines[split..].join("\n"))]
   var exit_code = 0, output = ""
-  scenarios.run(main.main, autostart: false, files: files, () => {
-    process = start_command(
-      "--speed {pace.speed} --hiccups {pace.hiccups} --seed {pace.seed} {option(writes_off)}--show-windows a b"
-    )
+  arguments = "--speed {pace.speed} --hiccups {pace.hiccups} --seed {pace.seed} {option(writes_off)}--show-windows a b"
+  start_on(files, arguments, process => {
     exit_code = process.wait_for_exit(1h) else panic("the replay didn't end")
     output = process.stdout()
   })
@@ -373,10 +364,8 @@ fn reports_on(
   more_options: Str = "",
 ) -> List<Text> {
   var output = ""
-  scenarios.run(main.main, autostart: false, files: [("trace", trace.join("\n"))], () => {
-    process = start_command(
-      "--hiccups 70 --seed {seed} --longest 1000000 {more_options}{option(writes_off)}trace"
-    )
+  arguments = "--hiccups 70 --seed {seed} --longest 1000000 {more_options}{option(writes_off)}trace"
+  start_on([("trace", trace.join("\n"))], arguments, process => {
     for pause in pauses {
       if process.wait_for_exit(pause * 1s + 30ms) is not none { break }
       process.signal(:usr1)

@@ -1,8 +1,7 @@
 // Runs the real main with --guest.
 import unix { SignalKind }
-import server/scenarios { CommandResult, start_command }
-import ./helpers { run_on, two_guests }
-import ./main
+import server/scenarios { CommandResult }
+import ./helpers { run_fast, run_on, start_on, suggestion, two_guests }
 
 const ash = """
   100.0 ash database 0 1 halted runnable
@@ -46,12 +45,8 @@ const mail = """
 
 const files: [(Str, [u8])] = [("ash", ash), ("elm", elm), ("idle", idle), ("mail", mail)]
 
-const suggestion = "steal-ledger: some transitions are held for lost lines; try --write-off\n"
-
-fn run(arguments: Str) -> CommandResult { run_on(files, "--speed 100000 --hiccups 0 {arguments}") }
-
 test "the longest intervals are the guest's, however long its neighbor's are" with scenarios {
-  expect run("--guest web --longest 2 ash") == CommandResult {
+  expect run_fast(files, "--guest web --longest 2 ash") == CommandResult {
     stdout: """
       == Final ==
       Seconds per vCPU
@@ -77,7 +72,7 @@ test "the longest intervals are the guest's, however long its neighbor's are" wi
 }
 
 test "the whole name is matched exactly, on every host" with scenarios {
-  expect run("--guest web --longest 3 ash elm") == CommandResult {
+  expect run_fast(files, "--guest web --longest 3 ash elm") == CommandResult {
     stdout: """
       == Final ==
       Seconds per vCPU
@@ -106,7 +101,7 @@ test "the whole name is matched exactly, on every host" with scenarios {
 }
 
 test "the windows are the guest's too" with scenarios {
-  expect run("--guest web --show-windows --longest 0 ash") == CommandResult {
+  expect run_fast(files, "--guest web --show-windows --longest 0 ash") == CommandResult {
     stdout: """
       == Final ==
       Seconds per vCPU
@@ -134,7 +129,7 @@ test "the windows are the guest's too" with scenarios {
 }
 
 test "a table that's left with no rows says none" with scenarios {
-  expect run("--guest idle ash idle") == CommandResult {
+  expect run_fast(files, "--guest idle ash idle") == CommandResult {
     stdout: """
       == Final ==
       Seconds per vCPU
@@ -156,7 +151,7 @@ test "a table that's left with no rows says none" with scenarios {
 }
 
 test "the guest's unplaced transitions are listed" with scenarios {
-  expect run("--guest mail ash mail") == CommandResult {
+  expect run_fast(files, "--guest mail ash mail") == CommandResult {
     exit_code: 1,
     stdout: """
       == Final ==
@@ -187,7 +182,7 @@ test "the guest's unplaced transitions are listed" with scenarios {
 }
 
 test "the guest's gaps are written off and listed" with scenarios {
-  expect run("--guest mail --write-off ash mail") == CommandResult {
+  expect run_fast(files, "--guest mail --write-off ash mail") == CommandResult {
     exit_code: 1,
     stdout: """
       == Final ==
@@ -220,16 +215,14 @@ test "the guest's gaps are written off and listed" with scenarios {
 
 test "a name that no trace gives a guest is refused" with scenarios {
   name = each("data", "WEB", "web2", "ash", "")
-  expect run("--guest={name} ash") == CommandResult {
+  expect run_fast(files, "--guest={name} ash") == CommandResult {
     exit_code: 2,
     stderr: "steal-ledger: no trace has a guest named \"{name}\"\n",
   }
 }
 
 test "it's refused before the replay begins" with scenarios {
-  scenarios.run(main.main, autostart: false, files: files, () => {
-    expect start_command("--guest data ash").wait_for_exit(500ms) == 2
-  })
+  start_on(files, "--guest data ash", process => { expect process.wait_for_exit(500ms) == 2 })
 }
 
 test "any name that a trace can give may be chosen" with scenarios {
@@ -244,7 +237,7 @@ const refusal = "steal-ledger: --guest: can be given only once (see --help)\n"
 
 test "a second --guest is refused, even with the same name" with scenarios {
   options = each("--guest web --guest db", "--guest web --longest 1 --guest web")
-  outcome = run_on([("ash.trace", two_guests)], "--speed 100000 --hiccups 0 {options} ash.trace")
+  outcome = run_fast([("ash.trace", two_guests)], "{options} ash.trace")
   expect outcome == CommandResult { exit_code: 2, stderr: refusal }
 }
 
@@ -268,14 +261,14 @@ test "a command line is refused for its guests just if it chooses more than one"
 }
 
 test "the help doesn't offer a second --guest" with scenarios {
-  outcome = run("--help")
+  outcome = run_fast(files, "--help")
   expect outcome.exit_code == 0
   expect outcome.stdout.contains("\n  --guest NAME    report on just the guests with this name\n")
 }
 
 test "another option may still be repeated, and its last value is used" with scenarios {
-  arguments = "--speed 100000 --hiccups 0 --longest 3 --guest web --longest 1 ash.trace"
-  expect run_on([("ash.trace", two_guests)], arguments) == CommandResult {
+  arguments = "--longest 3 --guest web --longest 1 ash.trace"
+  expect run_fast([("ash.trace", two_guests)], arguments) == CommandResult {
     stdout: """
       == Final ==
       Seconds per vCPU
@@ -300,7 +293,7 @@ test "another option may still be repeated, and its last value is used" with sce
 }
 
 test "the final report hides no other guest's unplaced transitions" with scenarios {
-  outcome = run("--guest web --longest 0 ash mail")
+  outcome = run_fast(files, "--guest web --longest 0 ash mail")
   expect outcome.exit_code == 1 and outcome.stderr == suggestion
   expect outcome.stdout.ends_with("""
     Seconds per guest
@@ -320,7 +313,7 @@ test "the final report hides no other guest's unplaced transitions" with scenari
 }
 
 test "nor does it hide their gaps" with scenarios {
-  expect run("--guest web --write-off ash mail").stdout.contains("""
+  expect run_fast(files, "--guest web --write-off ash mail").stdout.contains("""
     Gaps written off
     HOST  GUEST  VCPU  FIRST  LAST       START         END   SECONDS
     ash   mail      0      4     4  100.500000  102.000000  1.500000
@@ -332,14 +325,17 @@ test "nor does it hide their gaps" with scenarios {
 fn report_after(signal: SignalKind, arguments: Str) -> Text {
   late: [(Str, [u8])] = [("late", "110 ash late 0 1 halted runnable")]
   var output = ""
-  scenarios.run(main.main, autostart: false, files: files + late, () => {
-    process = start_command("--hiccups 0 --write-off --longest 1 {arguments} ash mail late")
-    scenarios.wait(5s)
-    process.signal(signal)
-    scenarios.wait(1s)
-    output = process.stdout()
-    expect process.wait_for_exit(1m) == if signal == :usr1 { 1 } else { 143 }
-  })
+  start_on(
+    files + late,
+    "--hiccups 0 --write-off --longest 1 {arguments} ash mail late",
+    process => {
+      scenarios.wait(5s)
+      process.signal(signal)
+      scenarios.wait(1s)
+      output = process.stdout()
+      expect process.wait_for_exit(1m) == if signal == :usr1 { 1 } else { 143 }
+    },
+  )
 
   output
 }

@@ -1,8 +1,7 @@
 // Runs the real main on traces that give one number to several transitions.
 import unix { SignalKind }
-import server/scenarios { CommandResult, start_command }
-import ./helpers { run_on }
-import ./main
+import server/scenarios { CommandResult }
+import ./helpers { run_fast, run_on, start_on, suggestion }
 
 test "the time between two captures of one vCPU isn't steal" with scenarios {
   mon = """
@@ -16,10 +15,7 @@ test "the time between two captures of one vCPU isn't steal" with scenarios {
     4002 ash db 0 4 running runnable
     4002.25 ash db 0 5 runnable running
     """
-  outcome = run_on(
-    [("mon.trace", mon), ("tue.trace", tue)],
-    "--speed 100000 --hiccups 0 mon.trace tue.trace",
-  )
+  outcome = run_fast([("mon.trace", mon), ("tue.trace", tue)], "mon.trace tue.trace")
   expect outcome == CommandResult {
     exit_code: 1,
     stdout: """
@@ -57,7 +53,7 @@ const two_versions = """
   """
 
 test "neither of two transitions with one number is counted" with scenarios {
-  outcome = run_on([("ash.trace", two_versions)], "--speed 100000 --hiccups 0 ash.trace")
+  outcome = run_fast([("ash.trace", two_versions)], "ash.trace")
   expect outcome == CommandResult {
     exit_code: 1,
     stdout: """
@@ -101,8 +97,7 @@ test "windows break off at a shared number, in either order of the files" with s
     """
   b = "2.5 ash db 0 3 running halted"
   order = each("a.trace b.trace", "b.trace a.trace")
-  outcome =
-    run_on([("a.trace", a), ("b.trace", b)], "--speed 100000 --hiccups 0 --show-windows {order}")
+  outcome = run_fast([("a.trace", a), ("b.trace", b)], "--show-windows {order}")
   expect outcome == CommandResult {
     exit_code: 1,
     stdout: """
@@ -148,7 +143,7 @@ test "lines that say the same thing are repeats, and share no number" with scena
     1.75 ash db 1 2 runnable running
     1.25 ash db 1 1 halted runnable
     """
-  outcome = run_on([("a.trace", a), ("b.trace", b)], "--speed 100000 --hiccups 0 a.trace b.trace")
+  outcome = run_fast([("a.trace", a), ("b.trace", b)], "a.trace b.trace")
   expect outcome == CommandResult {
     stdout: """
       == Final ==
@@ -185,7 +180,7 @@ test "a shared number is listed as such after a gap, by time and then by its sta
     4 ash db 0 4 runnable running
     6 ash db 0 5 running halted
     """
-  outcome = run_on([("ash.trace", ash)], "--speed 100000 --hiccups 0 ash.trace")
+  outcome = run_fast([("ash.trace", ash)], "ash.trace")
   expect outcome == CommandResult {
     exit_code: 1,
     stdout: """
@@ -212,7 +207,7 @@ test "a shared number is listed as such after a gap, by time and then by its sta
       2 placed, 4 not placed, 1 repeat ignored
 
       """,
-    stderr: "steal-ledger: some transitions are held for lost lines; try --write-off\n",
+    stderr: suggestion,
   }
 }
 
@@ -227,7 +222,7 @@ test "a shared number's times make nothing go back, and it leaves the state unkn
     4 ash db 0 5 running halted
     4 ash db 0 5 running runnable
     """
-  outcome = run_on([("ash.trace", ash)], "--speed 100000 --hiccups 0 ash.trace")
+  outcome = run_fast([("ash.trace", ash)], "ash.trace")
   expect outcome == CommandResult {
     exit_code: 1,
     stdout: """
@@ -268,8 +263,7 @@ test "a report so far counts nothing at a shared number whose rival is still to 
     2.5 ash db 0 4 runnable running
     """
   signal = each(SignalKind.usr1, SignalKind.term)
-  scenarios.run(main.main, autostart: false, files: [("trace", trace)], () => {
-    process = start_command("--hiccups 0 trace")
+  start_on([("trace", trace)], "--hiccups 0 trace", process => {
     scenarios.wait(5s)
     process.signal(signal)
     scenarios.wait(1s)

@@ -1,8 +1,7 @@
 // Runs the real main on traces that have lost lines.
 import unix { SignalKind }
-import server/scenarios { CommandResult, start_command }
-import ./helpers { run_on }
-import ./main
+import server/scenarios { CommandResult }
+import ./helpers { run_fast, start_on, suggestion }
 
 const lost_third = """
   10 ash db 0 1 halted runnable
@@ -13,10 +12,7 @@ const lost_third = """
   """
 
 test "what follows a lost line is counted, and the time across it isn't" with scenarios {
-  outcome = run_on(
-    [("a.trace", lost_third)],
-    "--speed 100000 --hiccups 0 --write-off --show-windows a.trace",
-  )
+  outcome = run_fast([("a.trace", lost_third)], "--write-off --show-windows a.trace")
   expect outcome == CommandResult {
     stdout: """
       == Final ==
@@ -53,7 +49,7 @@ test "what follows a lost line is counted, and the time across it isn't" with sc
 
 test "without the option, what follows a lost line is held, and the option is suggested"
     with scenarios {
-  outcome = run_on([("a.trace", lost_third)], "--speed 100000 --hiccups 0 a.trace")
+  outcome = run_fast([("a.trace", lost_third)], "a.trace")
   expect outcome == CommandResult {
     exit_code: 1,
     stdout: """
@@ -79,13 +75,12 @@ test "without the option, what follows a lost line is held, and the option is su
       2 placed, 3 not placed, 0 repeats ignored
 
       """,
-    stderr: "steal-ledger: some transitions are held for lost lines; try --write-off\n",
+    stderr: suggestion,
   }
 }
 
 test "the option isn't suggested by a report that's stopped early" with scenarios {
-  scenarios.run(main.main, autostart: false, files: [("trace", lost_third)], () => {
-    process = start_command("--hiccups 0 trace")
+  start_on([("trace", lost_third)], "--hiccups 0 trace", process => {
     scenarios.wait(2s)
     process.signal(:term)
     expect process.wait_for_exit(1s) == 143
@@ -98,10 +93,7 @@ test "a number that another trace gives isn't lost" with scenarios {
     11 ash db 0 3 running runnable
     10.25 ash db 0 2 runnable running
     """
-  outcome = run_on(
-    [("a.trace", lost_third), ("b.trace", b)],
-    "--speed 100000 --hiccups 0 --write-off a.trace b.trace",
-  )
+  outcome = run_fast([("a.trace", lost_third), ("b.trace", b)], "--write-off a.trace b.trace")
   expect outcome == CommandResult {
     stdout: """
       == Final ==
@@ -138,7 +130,7 @@ test "a capture may begin at any number, and end at the highest" with scenarios 
     5000.5 ash web 1 9223372036854775807 running halted
     5001 ash web 0 81234567892 running halted
     """
-  outcome = run_on([("cut.trace", cut)], "--speed 100000 --hiccups 0 --write-off cut.trace")
+  outcome = run_fast([("cut.trace", cut)], "--write-off cut.trace")
   expect outcome == CommandResult {
     stdout: """
       == Final ==
@@ -184,10 +176,7 @@ test "gaps cut windows short, and a guest's uncounted time is its vCPUs'" with s
     7 elm db 0 2 halted runnable
     7.125 elm db 0 3 runnable running
     """
-  outcome = run_on(
-    [("a.trace", a)],
-    "--speed 100000 --hiccups 0 --write-off --show-windows --window 10s a.trace",
-  )
+  outcome = run_fast([("a.trace", a)], "--write-off --show-windows --window 10s a.trace")
   expect outcome == CommandResult {
     stdout: """
       == Final ==
@@ -244,7 +233,7 @@ test "gaps with nothing placed between them have one span, which is uncounted on
     7 ash db 0 10 runnable running
     7.25 ash db 0 11 running halted
     """
-  outcome = run_on([("a.trace", a)], "--speed 100000 --hiccups 0 --write-off a.trace")
+  outcome = run_fast([("a.trace", a)], "--write-off a.trace")
   expect outcome == CommandResult {
     exit_code: 1,
     stdout: """
@@ -290,7 +279,7 @@ test "what follows a gap can't go back, and a gap may have nothing placed around
     7 ash db 0 9 halted halted
     4 ash db 1 3 running running
     """
-  outcome = run_on([("a.trace", a)], "--speed 100000 --hiccups 0 --write-off --longest 0 a.trace")
+  outcome = run_fast([("a.trace", a)], "--write-off --longest 0 a.trace")
   expect outcome == CommandResult {
     exit_code: 1,
     stdout: """
@@ -332,8 +321,7 @@ test "a report so far has just the gaps that have had their turn, of vCPUs that 
     60 ash db 1 5 halted runnable
     """
   signal = each(SignalKind.usr1, SignalKind.term)
-  scenarios.run(main.main, autostart: false, files: [("trace", trace)], () => {
-    process = start_command("--hiccups 0 --write-off trace")
+  start_on([("trace", trace)], "--hiccups 0 --write-off trace", process => {
     scenarios.wait(5s)
     process.signal(signal)
     scenarios.wait(1s)
@@ -363,8 +351,7 @@ test "a transition that's in the traces is waited for, however late it arrives" 
     900 ash db 0 2 runnable running
     2 ash db 0 4 runnable running
     """
-  scenarios.run(main.main, autostart: false, files: [("trace", trace)], () => {
-    process = start_command("--hiccups 0 --write-off trace")
+  start_on([("trace", trace)], "--hiccups 0 --write-off trace", process => {
     scenarios.wait(899s)
     process.signal(:usr1)
     scenarios.wait(100ms)
