@@ -4,7 +4,7 @@ import sockets { FakeSignals }
 import system { FakeDisk, FakeEnv, FakeStdout }
 import unix { SignalKind }
 import server/scenarios { CommandResult }
-import ./helpers { run_on, start_on, traces_of }
+import ./helpers { run_fast, run_on, start_on, traces_of }
 
 const ash = """
   10 ash web 0 1 halted runnable
@@ -67,6 +67,142 @@ test "hiccups change nothing but the number of repeats" with scenarios {
   expect outcome.exit_code == 0
   expect outcome.stdout.starts_with("{both_hosts}7 placed, 0 not placed, ")
   expect not outcome.stdout.ends_with(" 0 repeats ignored\n")
+}
+
+test "each kind of contradiction is listed, and the time around it isn't counted" with scenarios {
+  trace = """
+    1 ash db 0 1 halted runnable
+    1.5 ash db 0 2 runnable running
+    2 ash db 0 3 halted runnable
+    3 ash db 0 4 runnable running
+    2.5 ash db 0 5 running runnable
+    4 ash db 0 6 running runnable
+    4.25 ash db 0 7 runnable running
+    5 ash db 0 8 running running
+    """
+  expect run_fast([("a.trace", trace)], "a.trace") == CommandResult {
+    exit_code: 1,
+    stdout: """
+      == Final ==
+      Seconds per vCPU
+      HOST  GUEST  VCPU     STEAL   RUNNING    HALTED  STEAL%  LAST STATE
+      ash   db        0  0.750000  0.000000  0.000000   100.0  unknown
+
+      Seconds per guest
+      HOST  GUEST  VCPUS     STEAL   RUNNING    HALTED  STEAL%
+      ash   db         1  0.750000  0.000000  0.000000   100.0
+
+      Longest steal intervals
+      HOST  GUEST  VCPU     START       END     STEAL
+      ash   db        0  1.000000  1.500000  0.500000
+      ash   db        0  4.000000  4.250000  0.250000
+
+      Transitions that couldn't be placed
+      HOST  GUEST  VCPU  NUMBER      TIME  FROM     TO        WHY
+      ash   db        0       3  2.000000  halted   runnable  the vCPU was running
+      ash   db        0       5  2.500000  running  runnable  it's earlier than the last one placed, at 3.000000
+      ash   db        0       8  5.000000  running  running   it doesn't change the state
+
+      5 placed, 3 not placed, 0 repeats ignored
+
+      """,
+  }
+}
+
+test "a trace may have tabs and CR LF, and its lines in any order" with scenarios {
+  trace = "  # From another system.\r\n0.5\tash\tweb\t10\t2\trunnable\trunning\r\n\r\n"
+    + "0 ash web 10 1 halted runnable\r\n0 ash web 2 1 halted runnable\r\n"
+    + "0 ash web 2 2 runnable running\r\n1 ash web 2 3 running runnable\r\n"
+    + "1.5 ash web 2 4 runnable running"
+  expect run_fast([("a.trace", trace)], "a.trace") == CommandResult {
+    stdout: """
+      == Final ==
+      Seconds per vCPU
+      HOST  GUEST  VCPU     STEAL   RUNNING    HALTED  STEAL%  LAST STATE
+      ash   web       2  0.500000  1.000000  0.000000    33.3  running since 1.500000
+      ash   web      10  0.500000  0.000000  0.000000   100.0  running since 0.500000
+
+      Seconds per guest
+      HOST  GUEST  VCPUS     STEAL   RUNNING    HALTED  STEAL%
+      ash   web        2  1.000000  1.000000  0.000000    50.0
+
+      Longest steal intervals
+      HOST  GUEST  VCPU     START       END     STEAL
+      ash   web       2  1.000000  1.500000  0.500000
+      ash   web      10  0.000000  0.500000  0.500000
+
+      Transitions that couldn't be placed: none
+
+      6 placed, 0 not placed, 0 repeats ignored
+
+      """,
+  }
+}
+
+test "a run of whole windows is one row, and an open window of no length has none" with scenarios {
+  trace = """
+    0.1 ash db 0 1 halted runnable
+    1.1 ash db 0 2 runnable running
+    1.2 ash db 0 3 running halted
+    1.5 ash db 0 4 halted runnable
+    """
+  expect run_fast([("a.trace", trace)], "--show-windows --window 250ms a.trace") == CommandResult {
+    stdout: """
+      == Final ==
+      Seconds per vCPU
+      HOST  GUEST  VCPU     STEAL   RUNNING    HALTED  STEAL%  LAST STATE
+      ash   db        0  1.000000  0.100000  0.300000    71.4  runnable since 1.500000
+
+      Seconds per guest
+      HOST  GUEST  VCPUS     STEAL   RUNNING    HALTED  STEAL%
+      ash   db         1  1.000000  0.100000  0.300000    71.4
+
+      Seconds per window
+      HOST  GUEST  VCPU     START       END     STEAL   RUNNING    HALTED  STEAL%  WINDOW
+      ash   db        0  0.100000  0.250000  0.150000  0.000000  0.000000   100.0  closed
+      ash   db        0  0.250000  1.000000  0.750000  0.000000  0.000000   100.0  closed
+      ash   db        0  1.000000  1.250000  0.100000  0.100000  0.050000    40.0  closed
+      ash   db        0  1.250000  1.500000  0.000000  0.000000  0.250000     0.0  closed
+
+      Longest steal intervals
+      HOST  GUEST  VCPU     START       END     STEAL
+      ash   db        0  0.100000  1.100000  1.000000
+
+      Transitions that couldn't be placed: none
+
+      4 placed, 0 not placed, 0 repeats ignored
+
+      """,
+  }
+}
+
+test "the latest times are counted to the microsecond" with scenarios {
+  trace = """
+    99999999999.998 ash db 0 1 halted runnable
+    99999999999.998001 ash db 0 2 runnable running
+    100000000000 ash db 0 3 running halted
+    """
+  expect run_fast([("a.trace", trace)], "a.trace") == CommandResult {
+    stdout: """
+      == Final ==
+      Seconds per vCPU
+      HOST  GUEST  VCPU     STEAL   RUNNING    HALTED  STEAL%  LAST STATE
+      ash   db        0  0.000001  0.001999  0.000000     0.1  halted since 100000000000.000000
+
+      Seconds per guest
+      HOST  GUEST  VCPUS     STEAL   RUNNING    HALTED  STEAL%
+      ash   db         1  0.000001  0.001999  0.000000     0.1
+
+      Longest steal intervals
+      HOST  GUEST  VCPU               START                 END     STEAL
+      ash   db        0  99999999999.998000  99999999999.998001  0.000001
+
+      Transitions that couldn't be placed: none
+
+      3 placed, 0 not placed, 0 repeats ignored
+
+      """,
+  }
 }
 
 test "an empty trace makes an empty report" with scenarios {
@@ -346,6 +482,20 @@ test "the exit code is 2 for a bad trace or a bad option, and nothing is replaye
     outcome = run_on(files, arguments)
     expect outcome.exit_code == 2 and outcome.stdout == ""
   }
+}
+
+const one_wait = "1 ash db 0 1 halted runnable\n1.5 ash db 0 2 runnable running\n"
+
+test "a bad line is named by its own file, and comments and blank lines are counted"
+    with scenarios {
+  damaged = "# A comment.\n\n1.0000001 elm db 0 1 halted runnable\n"
+  outcome = run_fast([("a.trace", one_wait), ("b.trace", damaged)], "a.trace b.trace")
+  expect outcome.exit_code == 2 and outcome.stdout == "" and outcome.stderr.contains("b.trace:3")
+}
+
+test "a window of no length is refused by its option's name" with scenarios {
+  outcome = run_fast([("a.trace", one_wait)], "--window 0s a.trace")
+  expect outcome.exit_code == 2 and outcome.stdout == "" and outcome.stderr.contains("--window")
 }
 
 test "the exit code is 3 if the report can't be written" with scenarios {

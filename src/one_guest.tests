@@ -321,6 +321,44 @@ test "nor does it hide their gaps" with scenarios {
     """)
 }
 
+test "another guest's contradiction after a gap is listed, and sets the exit code" with scenarios {
+  trace = """
+    1 ash db 0 1 halted runnable
+    1.5 ash db 0 2 runnable running
+    1 ash mail 0 1 halted runnable
+    2 ash mail 0 3 running halted
+    3 ash mail 0 4 running runnable
+    """
+  expect run_fast([("a.trace", trace)], "--guest db --write-off a.trace") == CommandResult {
+    exit_code: 1,
+    stdout: """
+      == Final ==
+      Seconds per vCPU
+      HOST  GUEST  VCPU     STEAL   RUNNING    HALTED  UNCOUNTED  STEAL%  LAST STATE
+      ash   db        0  0.500000  0.000000  0.000000   0.000000   100.0  running since 1.500000
+
+      Seconds per guest
+      HOST  GUEST  VCPUS     STEAL   RUNNING    HALTED  UNCOUNTED  STEAL%
+      ash   db         1  0.500000  0.000000  0.000000   0.000000   100.0
+
+      Longest steal intervals
+      HOST  GUEST  VCPU     START       END     STEAL
+      ash   db        0  1.000000  1.500000  0.500000
+
+      Gaps written off
+      HOST  GUEST  VCPU  FIRST  LAST     START       END   SECONDS
+      ash   mail      0      2     2  1.000000  2.000000  1.000000
+
+      Transitions that couldn't be placed
+      HOST  GUEST  VCPU  NUMBER      TIME  FROM     TO        WHY
+      ash   mail      0       4  3.000000  running  runnable  the vCPU was halted
+
+      4 placed, 1 not placed, 0 repeats ignored, 1 gap written off
+
+      """,
+  }
+}
+
 // Returns what's printed in answer to a signal, 5 s into a replay in which mail has ended.
 fn report_after(signal: SignalKind, arguments: Str) -> Text {
   late: [(Str, [u8])] = [("late", "110 ash late 0 1 halted runnable")]

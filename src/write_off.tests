@@ -268,6 +268,53 @@ test "gaps with nothing placed between them have one span, which is uncounted on
   }
 }
 
+test "gaps may lie on both sides of a shared number, even at the start" with scenarios {
+  trace = """
+    1 ash db 0 3 halted runnable
+    1.25 ash db 0 3 halted runnable
+    2 ash db 0 5 running runnable
+    2.5 ash db 0 6 runnable running
+    3 ash db 0 7 running halted
+    3 ash db 0 7 running runnable
+    4 ash db 0 9 halted runnable
+    4.25 ash db 0 10 runnable running
+    """
+  expect run_fast([("a.trace", trace)], "--write-off a.trace") == CommandResult {
+    exit_code: 1,
+    stdout: """
+      == Final ==
+      Seconds per vCPU
+      HOST  GUEST  VCPU     STEAL   RUNNING    HALTED  UNCOUNTED  STEAL%  LAST STATE
+      ash   db        0  0.750000  0.000000  0.000000   1.500000   100.0  running since 4.250000
+
+      Seconds per guest
+      HOST  GUEST  VCPUS     STEAL   RUNNING    HALTED  UNCOUNTED  STEAL%
+      ash   db         1  0.750000  0.000000  0.000000   1.500000   100.0
+
+      Longest steal intervals
+      HOST  GUEST  VCPU     START       END     STEAL
+      ash   db        0  2.000000  2.500000  0.500000
+      ash   db        0  4.000000  4.250000  0.250000
+
+      Gaps written off
+      HOST  GUEST  VCPU  FIRST  LAST     START       END   SECONDS
+      ash   db        0      1     2         -  2.000000         -
+      ash   db        0      4     4         -  2.000000         -
+      ash   db        0      8     8  2.500000  4.000000  1.500000
+
+      Transitions that couldn't be placed
+      HOST  GUEST  VCPU  NUMBER      TIME  FROM     TO        WHY
+      ash   db        0       3  1.000000  halted   runnable  its number is shared
+      ash   db        0       3  1.250000  halted   runnable  its number is shared
+      ash   db        0       7  3.000000  running  halted    its number is shared
+      ash   db        0       7  3.000000  running  runnable  its number is shared
+
+      4 placed, 4 not placed, 0 repeats ignored, 3 gaps written off
+
+      """,
+  }
+}
+
 test "what follows a gap can't go back, and a gap may have nothing placed around it"
     with scenarios {
   a = """
