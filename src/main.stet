@@ -13,7 +13,7 @@ import ./output { Incomplete }
 import ./report { Layout, Stage }
 import ./runner { HiccupPercent, Pace, Runner, Speed }
 import ./signals { Asks, Stop }
-import ./traces { Traces }
+import ./trace_files { Reading, Refusal }
 
 // Replays scheduler traces, and prints how long each vCPU waited for a core.
 // Press Ctrl-\ or send SIGUSR1 for a report so far.
@@ -38,7 +38,7 @@ type GuestNames = List<cli.AnyText> where it.size <= 1, "can be given only once"
 
 type Window = Duration where 1us <= it <= 100_000_000_000s, "must be from 1us to 100000000000s"
 
-type Failure = bad_trace(Text) | cut_short | unknown_guest(Text)
+type UnknownGuest { name: Text }
 
 // Every report, so far or final, has windows of the length that the command line gave, and writes
 // gaps off only if it said to.
@@ -53,56 +53,6 @@ claim before report.render(books, _) {
   any runner.plan(traces, _) returned _ { books.census.is_of(traces) }
 }
 
-// `has_transitions` goes by name, since a pipe that's given twice has nothing the second time.
-data Reading { traces: Traces = Traces.new(), has_transitions: Map<Text, Bool> = Map() }
-
-fn read_traces(files: [cli.File]) -> Reading {
-  var traces = Traces.new(), has_transitions = Map<Text, Bool>()
-  for file in files {
-    edit has_any = has_transitions.get_or_insert(file.text(), false)
-    var line_number = 0
-    io.reader(file.path()).each_line(line => {
-      line_number += 1
-      is_transition = traces.add_line(line) catch problem {
-        fail Failure.bad_trace("{file.text()}:{line_number}: {problem.message}")
-      }
-
-      if is_transition { has_any = true }
-    }) catch io.Error(e) {
-      fail Failure.bad_trace("{e}")
-    }
-  }
-
-  Reading { traces, has_transitions }
-}
-
-// Ctrl-\ also ends the writer of a pipe, and nothing shows that a pipe was cut short. So if there's
-// one, the key refuses the traces, whatever was made of them. Other requests may have to be taken
-// from the queue to find out, and the second result says if any was.
-fn read_uncut_traces(files: [cli.File], asks: Asks) -> (Reading, Bool) {
-  if not files.any(file => is_pipe(file)) { return (read_traces(files), false) }
-
-  var problem: Failure? = none
-  (reading, early) = tasks.race(
-    () => read_traces(files) catch e {
-      problem = e
-      Reading {}
-    },
-    () => asks.take_until_quit(forever),
-  )
-
-  // The pipe may have been seen to end before the signal was.
-  heard = early.union(asks.take_until_quit(0s))
-  if heard.has(:quit) { fail Failure.cut_short }
-  if problem is some(failure) { fail failure }
-  (reading, not heard.is_empty())
-}
-
-// A file that can't be looked at is reported when it's read.
-fn is_pipe(file: cli.File) -> Bool {
-  (io.stat(file.path())?.kind == :pipe) catch _ { false }
-}
-
 // Runs the accountant and the runners, and answers the operator, until the runners have finished or
 // are stopped. Returns the signal that stopped them, and none if they finished.
 fn replay(
@@ -110,14 +60,13 @@ fn replay(
   edit books: Books,
   layout: Layout,
   asks: Asks,
-  was_asked: Bool,
   stop: Stop,
 ) -> SignalKind? {
   with Accountant = mailbox.new() {
     (_, signal, failure, has_finished) = tasks.race(
       () => accountant.serve(edit books),
       () => stop.wait(),
-      () => answer_operator(asks, was_asked, stop, layout),
+      () => answer_operator(asks, stop, layout),
       () => {
         runner.run_all(runners)
         not tasks.is_canceled()
@@ -130,11 +79,10 @@ fn replay(
 
 // Prints a report for each signal, until the task is canceled or the output is lost. Returning for
 // any other reason would end the replay, and a part of the totals would pass for the final ones.
-fn answer_operator(asks: Asks, was_asked: Bool, stop: Stop, layout: Layout) -> Incomplete? {
-  var owes_report = was_asked
+fn answer_operator(asks: Asks, stop: Stop, layout: Layout) -> Incomplete? {
+  var unanswered = copy asks  // A task can't edit what it shares with others.
   while not tasks.is_canceled() {
-    if not owes_report and asks.next() is none { continue }
-    owes_report = false
+    if not unanswered.wait() { continue }
 
     asked_at = Clock.monotonic()
     text = accountant.report_so_far(layout) catch e {
@@ -157,7 +105,7 @@ fn answer_operator(asks: Asks, was_asked: Bool, stop: Stop, layout: Layout) -> I
 }
 
 // Returns the exit code.
-fn run(options: Options, asks: Asks) -> u8 {
+fn run(options: Options, edit asks: Asks) -> u8 {
   // The last report is of the books that the replay left, for the guest that was chosen, and the
   // code says if all were placed.
   claim if succeeds {
@@ -166,7 +114,7 @@ fn run(options: Options, asks: Asks) -> u8 {
       and layout.guest == options.guest.first()?.text()
       and last output.print(printed, _) returned _
       and printed.ends_with(text)
-      and any replay(_, replayed, _, _, _, _) returned stopped_by {
+      and any replay(_, replayed, _, _, _) returned stopped_by {
         identical(replayed, reported)
           and layout.stage == (if stopped_by is none { :final } else { :stopped })
       }
@@ -177,7 +125,7 @@ fn run(options: Options, asks: Asks) -> u8 {
   claim before Signals.exit_with_signal(signal) {
     last output.print returned _
       and (any Stop.end(_) returned came { came == signal }
-        or any replay(_, _, _, _, _, _) returned came { came == signal })
+        or any replay(_, _, _, _, _) returned came { came == signal })
   }
 
   // There's no replay for a name that no trace gives a guest.
@@ -188,21 +136,19 @@ fn run(options: Options, asks: Asks) -> u8 {
   }
 
   pace = Pace { speed: options.speed, hiccups: options.hiccups, seed: options.seed }
-  (Reading { traces, has_transitions }, was_asked) = read_uncut_traces(options.traces, asks)
-  for name, has_any in has_transitions {
-    if not has_any {
-      Log.line("steal-ledger: {system.unquoted_line(name)} has no transitions")
-    }
+  Reading { traces, empty_names } = trace_files.read_all(options.traces, edit asks)
+  for name in empty_names {
+    Log.line("steal-ledger: {system.unquoted_line(name)} has no transitions")
   }
 
   guest = options.guest.first()?.text()
-  if guest is some(name) and not traces.has_guest(name) { fail Failure.unknown_guest(name) }
+  if guest is some(name) and not traces.has_guest(name) { fail UnknownGuest { name } }
 
   var books = Books.new(options.window.micros(), Census.of(traces, options.write_off))
   runners = runner.plan(traces, pace)
   layout = Layout { longest: options.longest, has_windows: options.show_windows, guest }
   stop = Stop.begin()
-  stopped_by = replay(runners, edit books, layout, asks, was_asked, stop)
+  stopped_by = replay(runners, edit books, layout, asks, stop)
 
   is_final = stopped_by is none
   heading = if is_final { "Final" } else { "Stopped early" }
@@ -237,17 +183,17 @@ fn main() -> u8 {
   claim every run(_, _) returned exit_code { result == exit_code }
   claim if run failed _ { result == 2 or result == 3 }
 
-  asks = Asks.open()
+  var asks = Asks.open()
   options = cli.read<Options>("steal-ledger", prints_help: false) catch e {
     return if e.reason is :help { print_help(e.help) } else { cli.report(e) }
   }
 
-  run(options, asks) catch failure {
+  run(options, edit asks) catch failure {
     match failure {
-      Failure(:bad_trace(message)) => report_error(2, message)
-      Failure(:cut_short) =>
+      Refusal(:bad_trace(message)) => report_error(2, message)
+      Refusal(:cut_short) =>
         report_error(2, "a trace may be cut short, since Ctrl-\\ can end a pipe's writer")
-      Failure(:unknown_guest(name)) => report_error(2, "no trace has a guest named \"{name}\"")
+      UnknownGuest(guest) => report_error(2, "no trace has a guest named \"{guest.name}\"")
       Incomplete(:unwritable(reason)) =>
         report_error(3, "the output is incomplete: {io.error("standard output", reason).text()}")
       Incomplete(:stalled(signal)) => {

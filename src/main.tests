@@ -373,7 +373,7 @@ test "however often the operator asks, they're answered, and the runners get hal
         _ = tasks.sleep(1ms)
         :receipt(:entered)
       }),
-      () => answer_operator(asks, false, stop, Layout { longest: 0 }),
+      () => answer_operator(asks, stop, Layout { longest: 0 }),
       () => runner.run_all(runners),
     )
   }
@@ -392,8 +392,7 @@ test "a replay runs to its end, even if a wait for the operator's signals fails"
   runners = runner.plan(traces, Pace {})
   var books = Books.new(1_000_000, Census.of(traces))
   Signals.received.answer_next(:malformed)
-  expect replay(runners, edit books, Layout { longest: 0 }, Asks.open(), false, Stop.begin())
-    is none
+  expect replay(runners, edit books, Layout { longest: 0 }, Asks.open(), Stop.begin()) is none
   expect books.placed_count() == 5
 }
 

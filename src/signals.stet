@@ -3,23 +3,41 @@ import sockets { Signals }
 import tasks
 import unix { SignalKind }
 
-pub type Asks { level: Int }
+// Ctrl-\ and SIGUSR1, which ask for a report.
+pub type Asks {
+  level: Int,
+  is_owed: Bool = false,  // A request has left the queue, and `wait` has yet to return it.
+}
 
 // The queue is never released, so a request that comes as the command ends can't kill it.
 pub fn Asks.open() -> Asks {
   Asks { level: Signals.open_queue([:usr1, :quit]) else panic("main's own task can catch these") }
 }
 
-// Takes the oldest request. Returns none after `wait`, or if the task is canceled.
-pub fn Asks.next(self, wait: Duration = forever) -> SignalKind? {
-  if Signals.received(@level, wait.ms()) is :ok(signal) { signal } else { none }
+// Takes the oldest request. Returns false if the wait ends without one, as when it's canceled.
+pub fn Asks.wait(edit self) -> Bool { replace(edit @is_owed, false) or @next(forever) is not none }
+
+// Returns the result of `work`, or cancels it and returns none if Ctrl-\ comes before it has ended.
+// Any other requests that come meanwhile are kept for `wait`, as one.
+pub fn Asks.unless_quit<T>(edit self, work: fn() -> T) -> T? {
+  (outcome, early) = tasks.race(work, () => @take_until_quit(forever))
+
+  // The key may be what ended the work, and yet be noticed after it.
+  taken = early.union(@take_until_quit(0s))
+  if taken.has(:quit) { return none }
+  if not taken.is_empty() { @is_owed = true }
+  outcome
 }
 
-// Takes requests until one is Ctrl-\, the task is canceled or none comes within `wait`.
-pub fn Asks.take_until_quit(self, wait: Duration) -> Set<SignalKind> {
+// Takes requests until one is Ctrl-\, the task is canceled or none comes within `limit`.
+fn Asks.take_until_quit(self, limit: Duration) -> Set<SignalKind> {
   var taken = Set<SignalKind>()
-  while not taken.has(:quit) and @next(wait) is some(signal) { taken.add(signal) }
+  while not taken.has(:quit) and @next(limit) is some(signal) { taken.add(signal) }
   taken
+}
+
+fn Asks.next(self, limit: Duration) -> SignalKind? {
+  if Signals.received(@level, limit.ms()) is :ok(signal) { signal } else { none }
 }
 
 // Ctrl-C and SIGTERM, while they're caught. One has no effect until a task that's waiting for it
