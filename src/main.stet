@@ -10,7 +10,7 @@ import ./accountant { Accountant }
 import ./books { Books }
 import ./census { Census }
 import ./output { Incomplete }
-import ./report { Layout, Stage }
+import ./report { Layout }
 import ./runner { HiccupPercent, Pace, Runner, Speed }
 import ./signals { Asks, Stop }
 import ./trace_files { Reading, Refusal }
@@ -93,9 +93,7 @@ fn answer_operator(asks: Asks, stop: Stop, layout: Layout) -> Incomplete? {
     took = Clock.monotonic() - asked_at
 
     // Neither a stop nor the end of the replay may cut a report short.
-    tasks.uncanceled(forever, () => output.print("== So far ==\n{text}\n", stop)) catch lost {
-      return lost
-    }
+    tasks.uncanceled(forever, () => output.print("{text}\n", stop)) catch lost { return lost }
 
     // The accountant records nothing while it makes a report, so the runners get as long again.
     _ = tasks.sleep(took)
@@ -113,7 +111,7 @@ fn run(options: Options, edit asks: Asks) -> u8 {
       and (layout.stage == :final or Signals.exit_with_signal called)
       and layout.guest == options.guest.first()?.text()
       and last output.print(printed, _) returned _
-      and printed.ends_with(text)
+      and printed == text.bytes
       and any replay(_, replayed, _, _, _) returned stopped_by {
         identical(replayed, reported)
           and layout.stage == (if stopped_by is none { :final } else { :stopped })
@@ -150,14 +148,15 @@ fn run(options: Options, edit asks: Asks) -> u8 {
   stop = Stop.begin()
   stopped_by = replay(runners, edit books, layout, asks, stop)
 
-  is_final = stopped_by is none
-  heading = if is_final { "Final" } else { "Stopped early" }
-  stage: Stage = if is_final { :final } else { :stopped }
-  output.print("== {heading} ==\n{report.render(books, Layout { ..layout, stage })}", stop)
+  last_layout = Layout { ..layout, stage: if stopped_by is none { :final } else { :stopped } }
+  output.print(report.render(books, last_layout), stop)
+
+  // This call returns, and the signal ends the command after main does, or within a few seconds.
+  // It comes before the suggestion, so that a stalled reader of that can't hold up a stop.
   if (stop.end() else stopped_by) is some(signal) { Signals.exit_with_signal(signal) }
 
-  // After a stop, the log doesn't wait long for a reader that has stalled.
-  if is_final and not options.write_off and books.holds_any() {
+  // Once every transition has arrived, only a lost line can leave one held.
+  if stopped_by is none and not options.write_off and books.holds_any() {
     Log.line("steal-ledger: some transitions are held for lost lines; try --write-off")
   }
 
@@ -197,6 +196,7 @@ fn main() -> u8 {
       Incomplete(:unwritable(reason)) =>
         report_error(3, "the output is incomplete: {io.error("standard output", reason).text()}")
       Incomplete(:stalled(signal)) => {
+        // This call returns, so the message is still tried, and then the signal ends the command.
         Signals.exit_with_signal(signal)
         report_error(3, "the output is incomplete: its reader has stalled")
       }

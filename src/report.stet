@@ -6,7 +6,14 @@ import ./ledger { Ledger }
 import ./timeline { Totals, Window }
 import ./transition { Micros, Transition, VcpuId }
 
-pub type Stage = so_far | stopped | final
+// When a report is made. A choice of guest narrows its tables, but mustn't leave any damage
+// unreported. So a run's last report has every guest's unplaced transitions, and a final one has
+// every guest's gaps too.
+pub table Stage | heading: Str          | has_all_unplaced: Bool | has_all_gaps: Bool {
+  so_far        | "== So far =="        | false                  | false
+  stopped       | "== Stopped early ==" | true                   | false
+  final         | "== Final =="         | true                   | true
+}
 
 pub data Layout {
   longest: Size,
@@ -40,19 +47,19 @@ pub fn render(books: Books, layout: Layout) -> Text {
   vcpus = books.ledgers.keys().sorted()
   proof permutation_distinct(vcpus, books.ledgers.keys(), vcpu => vcpu)
   chosen = of_guest(vcpus, layout.guest)
-  var sections: List<Text> = [vcpu_section(books, chosen), guest_section(books, chosen)]
+  of_gaps = if layout.stage.has_all_gaps { vcpus } else { chosen }
+  of_unplaced = if layout.stage.has_all_unplaced { vcpus } else { chosen }
+
+  var sections: List<Text> = [layout.stage.heading]
+  sections.push(vcpu_section(books, chosen))
+  sections.push(guest_section(books, chosen))
   if layout.has_windows { sections.push(window_section(books, chosen)) }
   if layout.longest > 0 {
     sections.push(longest_section(books, chosen, layout.longest))
   }
 
-  // Whichever guest is chosen, the final report has to list every gap, and a run's last report
-  // every transition that isn't placed.
-  if books.census.writes_off {
-    sections.push(gap_section(books, if layout.stage == :final { vcpus } else { chosen }))
-  }
-
-  sections.push(unplaced_section(books, if layout.stage == :so_far { chosen } else { vcpus }))
+  if books.census.writes_off { sections.push(gap_section(books, of_gaps)) }
+  sections.push(unplaced_section(books, of_unplaced))
   sections.push(tally(books, layout.stage == :final))
   joined(sections)
 }

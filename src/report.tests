@@ -26,6 +26,7 @@ test "vCPUs are sorted and added up by guest, and the longest intervals come fir
     9 ash db 0 1 running halted
     """)
   expect render(books, Layout { longest: 3, stage: :final }) == """
+    == Final ==
     Seconds per vCPU
     HOST  GUEST  VCPU     STEAL   RUNNING    HALTED  STEAL%  LAST STATE
     ash   db        0  0.000000  0.000000  0.000000       -  halted since 9.000000
