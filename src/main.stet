@@ -3,17 +3,14 @@ import cli
 import io
 import sockets { Signals }
 import system
-import tasks
-import unix { SignalKind }
-import server/mailbox
-import ./accountant { Accountant }
 import ./books { Books }
 import ./census { Census }
 import ./output { Incomplete }
 import ./report { Layout }
-import ./runner { HiccupPercent, Pace, Runner, Speed }
+import ./runner { HiccupPercent, Pace, Speed }
 import ./signals { Asks, Stop }
 import ./trace_files { Reading, Refusal }
+import ./replay
 
 // Replays scheduler traces, and prints how long each vCPU waited for a core.
 // Press Ctrl-\ or send SIGUSR1 for a report so far.
@@ -53,55 +50,6 @@ claim before report.render(books, _) {
   any runner.plan(traces, _) returned _ { books.census.is_of(traces) }
 }
 
-// Runs the accountant and the runners, and answers the operator, until the runners have finished or
-// are stopped. Returns the signal that stopped them, and none if they finished.
-fn replay(
-  runners: [Runner],
-  edit books: Books,
-  layout: Layout,
-  asks: Asks,
-  stop: Stop,
-) -> SignalKind? {
-  with Accountant = mailbox.new() {
-    (_, signal, failure, has_finished) = tasks.race(
-      () => accountant.serve(edit books),
-      () => stop.wait(),
-      () => answer_operator(asks, stop, layout),
-      () => {
-        runner.run_all(runners)
-        not tasks.is_canceled()
-      },
-    )
-    if failure is some(lost) { fail lost }
-    if has_finished { none } else { signal else panic("nothing else ends the replay early") }
-  }
-}
-
-// Prints a report for each signal, until the task is canceled or the output is lost. Returning for
-// any other reason would end the replay, and a part of the totals would pass for the final ones.
-fn answer_operator(asks: Asks, stop: Stop, layout: Layout) -> Incomplete? {
-  var unanswered = copy asks  // A task can't edit what it shares with others.
-  while not tasks.is_canceled() {
-    if not unanswered.wait() { continue }
-
-    asked_at = Clock.monotonic()
-    text = accountant.report_so_far(layout) catch e {
-      if tasks.is_canceled() { break }
-      panic("the accountant stopped before the operator's task: {e}")
-    }
-
-    took = Clock.monotonic() - asked_at
-
-    // Neither a stop nor the end of the replay may cut a report short.
-    tasks.uncanceled(forever, () => output.print("{text}\n", stop)) catch lost { return lost }
-
-    // The accountant records nothing while it makes a report, so the runners get as long again.
-    _ = tasks.sleep(took)
-  }
-
-  none
-}
-
 // Returns the exit code.
 fn run(options: Options, edit asks: Asks) -> u8 {
   // The last report is of the books that the replay left, for the guest that was chosen, and the
@@ -112,7 +60,7 @@ fn run(options: Options, edit asks: Asks) -> u8 {
       and layout.guest == options.guest.first()?.text()
       and last output.print(printed, _) returned _
       and printed == text.bytes
-      and any replay(_, replayed, _, _, _) returned stopped_by {
+      and any replay.run(_, replayed, _, _, _) returned stopped_by {
         identical(replayed, reported)
           and layout.stage == (if stopped_by is none { :final } else { :stopped })
       }
@@ -123,7 +71,7 @@ fn run(options: Options, edit asks: Asks) -> u8 {
   claim before Signals.exit_with_signal(signal) {
     last output.print returned _
       and (any Stop.end(_) returned came { came == signal }
-        or any replay(_, _, _, _, _) returned came { came == signal })
+        or any replay.run(_, _, _, _, _) returned came { came == signal })
   }
 
   // There's no replay for a name that no trace gives a guest.
@@ -146,7 +94,7 @@ fn run(options: Options, edit asks: Asks) -> u8 {
   runners = runner.plan(traces, pace)
   layout = Layout { longest: options.longest, has_windows: options.show_windows, guest }
   stop = Stop.begin()
-  stopped_by = replay(runners, edit books, layout, asks, stop)
+  stopped_by = replay.run(runners, edit books, layout, asks, stop)
 
   last_layout = Layout { ..layout, stage: if stopped_by is none { :final } else { :stopped } }
   output.print(report.render(books, last_layout), stop)
