@@ -1,41 +1,16 @@
 // steal-ledger [OPTIONS] TRACE...
 import cli
-import io
 import sockets { Signals }
-import system
 import ./books { Books }
 import ./census { Census }
+import ./command_line { Options }
+import ./messages
 import ./output { Incomplete }
+import ./replay
 import ./report { Layout }
-import ./runner { HiccupPercent, Pace, Speed }
+import ./runner { Pace }
 import ./signals { Asks, Stop }
 import ./trace_files { Reading, Refusal }
-import ./replay
-
-// Replays scheduler traces, and prints how long each vCPU waited for a core.
-// Press Ctrl-\ or send SIGUSR1 for a report so far.
-data Options {
-  traces: TraceFiles,          // files with lines of SECONDS HOST GUEST VCPU NUMBER FROM TO
-  speed: Speed = 1,            // replay this many times as fast as recorded
-  hiccups: HiccupPercent = 5,  // the percentage of reports that a runner has to retry
-  seed: Int = 1,               // chooses which reports those are
-  longest: Size = 10,          // how many of the longest steal intervals to list
-  window: Window = 1s,         // the length of a window
-  show_windows: Bool,          // also list each vCPU's windows
-  write_off: Bool,             // count what follows lost lines, and list the gaps
-  guest: GuestNames,           // report on just the guests with this name
-}
-
-Options is cli.Cli { traces as "TRACE", guest as "--guest NAME" }
-
-type TraceFiles = List<cli.File> where it.size > 0, "needs at least one file"
-
-// It's a list because the parser would otherwise keep just the last name.
-type GuestNames = List<cli.AnyText> where it.size <= 1, "can be given only once"
-
-type Window = Duration where 1us <= it <= 100_000_000_000s, "must be from 1us to 100000000000s"
-
-type UnknownGuest { name: Text }
 
 // Every report, so far or final, has windows of the length that the command line gave, and writes
 // gaps off only if it said to.
@@ -83,12 +58,10 @@ fn run(options: Options, edit asks: Asks) -> u8 {
 
   pace = Pace { speed: options.speed, hiccups: options.hiccups, seed: options.seed }
   Reading { traces, empty_names } = trace_files.read_all(options.traces, edit asks)
-  for name in empty_names {
-    Log.line("steal-ledger: {system.unquoted_line(name)} has no transitions")
-  }
+  for name in empty_names { messages.warn_of_empty_trace(name) }
 
   guest = options.guest.first()?.text()
-  if guest is some(name) and not traces.has_guest(name) { fail UnknownGuest { name } }
+  if guest is some(name) and not traces.has_guest(name) { fail Refusal.unknown_guest(name) }
 
   var books = Books.new(options.window.micros(), Census.of(traces, options.write_off))
   runners = runner.plan(traces, pace)
@@ -105,24 +78,10 @@ fn run(options: Options, edit asks: Asks) -> u8 {
 
   // Once every transition has arrived, only a lost line can leave one held.
   if stopped_by is none and not options.write_off and books.holds_any() {
-    Log.line("steal-ledger: some transitions are held for lost lines; try --write-off")
+    messages.suggest_write_off()
   }
 
   if books.unplaced_count() == 0 { 0 } else { 1 }
-}
-
-// Prints the message on standard error, with any control characters escaped, and returns the code.
-fn report_error(exit_code: u8, message: Str) -> u8 {
-  io.report(exit_code, "steal-ledger: {system.unquoted_line(message)}")
-}
-
-// The parser says of any list that it can be repeated, but --guest can't.
-fn print_help(lines: [LogLine]) -> u8 {
-  for line in lines {
-    Console.print(line.unquoted().trim_suffix(" (can be repeated)"))
-  }
-
-  0
 }
 
 fn main() -> u8 {
@@ -132,21 +91,16 @@ fn main() -> u8 {
 
   var asks = Asks.open()
   options = cli.read<Options>("steal-ledger", prints_help: false) catch e {
-    return if e.reason is :help { print_help(e.help) } else { cli.report(e) }
+    return if e.reason is :help { command_line.print_help(e.help) } else { cli.report(e) }
   }
 
   run(options, edit asks) catch failure {
     match failure {
-      Refusal(:bad_trace(message)) => report_error(2, message)
-      Refusal(:cut_short) =>
-        report_error(2, "a trace may be cut short, since Ctrl-\\ can end a pipe's writer")
-      UnknownGuest(guest) => report_error(2, "no trace has a guest named \"{guest.name}\"")
-      Incomplete(:unwritable(reason)) =>
-        report_error(3, "the output is incomplete: {io.error("standard output", reason).text()}")
-      Incomplete(:stalled(signal)) => {
+      Refusal(refusal) => messages.report_refusal(refusal)
+      Incomplete(incomplete) => {
         // This call returns, so the message is still tried, and then the signal ends the command.
-        Signals.exit_with_signal(signal)
-        report_error(3, "the output is incomplete: its reader has stalled")
+        if incomplete is :stalled(signal) { Signals.exit_with_signal(signal) }
+        messages.report_incomplete(incomplete)
       }
     }
   }

@@ -7,7 +7,8 @@ import ./traces { Traces }
 // `empty_names` has the name of each trace with no transitions, once.
 pub data Reading { traces: Traces, empty_names: List<Text> }
 
-pub type Refusal = bad_trace(message: Text) | cut_short
+// Why the traces aren't replayed.
+pub type Refusal = bad_trace(message: Text) | cut_short | unknown_guest(name: Text)
 
 // A side of a race can't fail, so it returns one of these.
 type Attempt = finished(Reading) | refused(Refusal)
