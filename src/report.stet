@@ -1,7 +1,7 @@
-// Lays out the books as tables for the operator.
-import unicode
+// Turns the books into the report that the operator reads.
 import ./account { Contradiction, Interval, WriteOff }
 import ./books { Books }
+import ./formatting { Column, percent, seconds, section }
 import ./ledger { Ledger }
 import ./timeline { Totals, Window }
 import ./transition { Micros, Transition, VcpuId }
@@ -436,8 +436,6 @@ fn gap_tally(books: Books) -> Text {
   if count == 1 { ", 1 gap written off" } else { ", {count} gaps written off" }
 }
 
-type Column = left(Text) | right(Text)
-
 const vcpu_columns: List<Column> = [:left("HOST"), :left("GUEST"), :right("VCPU")]
 const span_columns: List<Column> = [:right("START"), :right("END")]
 
@@ -445,25 +443,6 @@ fn time_columns(has_uncounted: Bool) -> List<Column> {
   var columns: List<Column> = [:right("STEAL"), :right("RUNNING"), :right("HALTED")]
   if has_uncounted { columns.push(:right("UNCOUNTED")) }
   columns + [:right("STEAL%")]
-}
-
-fn section(title: Str, columns: [Column], take rows: List<List<Text>>) -> Text {
-  // Every row goes into the table, below its headings.
-  claim (old rows).is_empty() or any unicode.format_table(lines, _) returned table {
-    lines.size > 0 and lines[1..] == old rows and result.ends_with(table)
-  }
-
-  if rows.is_empty() { return "{title}: none\n" }
-
-  rows.insert(0, columns.map(column => match column {
-    :left(name) | :right(name) => name
-  }))
-
-  alignments = columns.map(column => {
-    if column is :left(_) { unicode.Align.left } else { unicode.Align.right }
-  })
-
-  "{title}\n{unicode.format_table(rows, alignments)}"
 }
 
 fn vcpu_cells(vcpu: VcpuId) -> List<Text> { [vcpu.host, vcpu.guest, "{vcpu.index}"] }
@@ -488,12 +467,4 @@ fn time_cells(parts: [Totals], uncounted: i128?) -> List<Text> {
   if uncounted is some(time) { cells.push(seconds(time)) }
   cells.push(percent(steal, steal + running + halted))
   cells
-}
-
-fn seconds(micros: i128) -> Text { "{micros / 1_000_000}.{Int(micros % 1_000_000).zero_pad(6)}" }
-
-fn percent(part: i128, whole: i128) -> Text {
-  if whole == 0 { return "-" }
-  tenths = (part * 1000 + whole / 2) / whole
-  "{tenths / 10}.{tenths % 10}"
 }
