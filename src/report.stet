@@ -1,9 +1,10 @@
 // Turns the books into the report that the operator reads.
 import ./account { Contradiction, Interval, WriteOff }
 import ./books { Books }
-import ./formatting { Column, percent, seconds, section }
+import ./figures { Figure, Times, columns_for, without_uncounted }
+import ./formatting { Column, seconds, section }
 import ./ledger { Ledger }
-import ./timeline { Totals, Window }
+import ./timeline { Window }
 import ./transition { Micros, Transition, VcpuId }
 
 // When a report is made. A choice of guest narrows its tables, but mustn't leave any damage
@@ -49,16 +50,18 @@ pub fn render(books: Books, layout: Layout) -> Text {
   chosen = of_guest(vcpus, layout.guest)
   of_gaps = if layout.stage.has_all_gaps { vcpus } else { chosen }
   of_unplaced = if layout.stage.has_all_unplaced { vcpus } else { chosen }
+  writes_off = books.census.writes_off
+  figures: [Figure] = if writes_off { Figure.all } else { without_uncounted }
 
   var sections: List<Text> = [layout.stage.heading]
-  sections.push(vcpu_section(books, chosen))
-  sections.push(guest_section(books, chosen))
+  sections.push(vcpu_section(books, chosen, figures))
+  sections.push(guest_section(books, chosen, figures))
   if layout.has_windows { sections.push(window_section(books, chosen)) }
   if layout.longest > 0 {
     sections.push(longest_section(books, chosen, layout.longest))
   }
 
-  if books.census.writes_off { sections.push(gap_section(books, of_gaps)) }
+  if writes_off { sections.push(gap_section(books, of_gaps)) }
   sections.push(unplaced_section(books, of_unplaced))
   sections.push(tally(books, layout.stage == :final))
   joined(sections)
@@ -95,7 +98,7 @@ fn joined(sections: [Text]) -> Text {
   sections.join("\n")
 }
 
-fn vcpu_section(books: Books, vcpus: [VcpuId]) -> Text {
+fn vcpu_section(books: Books, vcpus: [VcpuId], figures: [Figure]) -> Text {
   rows = vcpus.map(vcpu => {
     account = books.ledgers[vcpu].account
     last_state: Text = if account.state() is some(state) {
@@ -104,26 +107,29 @@ fn vcpu_section(books: Books, vcpus: [VcpuId]) -> Text {
       "unknown"
     }
 
-    vcpu_cells(vcpu) + total_cells(books, [vcpu]) + [last_state]
+    vcpu_cells(vcpu) + times_of(books, [vcpu]).cells(figures) + [last_state]
   })
 
-  section(
-    "Seconds per vCPU",
-    vcpu_columns + time_columns(books.census.writes_off) + [:left("LAST STATE")],
-    rows,
-  )
+  section("Seconds per vCPU", vcpu_columns + columns_for(figures) + [:left("LAST STATE")], rows)
 }
 
 // `vcpus` is sorted, so those of one guest are together.
-fn guest_section(books: Books, vcpus: [VcpuId]) -> Text {
+fn guest_section(books: Books, vcpus: [VcpuId], figures: [Figure]) -> Text {
   var rows = List<List<Text>>()
   for members in vcpus.chunks_by(vcpu => (vcpu.host, vcpu.guest)) {
     guest: List<Text> = [members[0].host, members[0].guest, "{members.size}"]
-    rows.push(guest + total_cells(books, members))
+    rows.push(guest + times_of(books, members).cells(figures))
   }
 
   guest_columns: List<Column> = [:left("HOST"), :left("GUEST"), :right("VCPUS")]
-  section("Seconds per guest", guest_columns + time_columns(books.census.writes_off), rows)
+  section("Seconds per guest", guest_columns + columns_for(figures), rows)
+}
+
+// Adds these vCPUs' times together.
+fn times_of(books: Books, vcpus: [VcpuId]) -> Times {
+  var times = Times.new()
+  for vcpu in vcpus { times.add(books.ledgers[vcpu].account) }
+  times
 }
 
 fn window_section(books: Books, vcpus: [VcpuId]) -> Text {
@@ -138,7 +144,7 @@ fn window_section(books: Books, vcpus: [VcpuId]) -> Text {
 
   section(
     "Seconds per window",
-    vcpu_columns + span_columns + time_columns(has_uncounted: false) + [:left("WINDOW")],
+    vcpu_columns + span_columns + columns_for(without_uncounted) + [:left("WINDOW")],
     rows,
   )
 }
@@ -146,7 +152,7 @@ fn window_section(books: Books, vcpus: [VcpuId]) -> Text {
 fn window_row(vcpu: VcpuId, window: Window, status: Str) -> List<Text> {
   vcpu_cells(vcpu)
     + [seconds(window.start), seconds(window.end)]
-    + time_cells([window.totals], uncounted: none)
+    + Times.new(window.totals).cells(without_uncounted)
     + [status]
 }
 
@@ -439,32 +445,4 @@ fn gap_tally(books: Books) -> Text {
 const vcpu_columns: List<Column> = [:left("HOST"), :left("GUEST"), :right("VCPU")]
 const span_columns: List<Column> = [:right("START"), :right("END")]
 
-fn time_columns(has_uncounted: Bool) -> List<Column> {
-  var columns: List<Column> = [:right("STEAL"), :right("RUNNING"), :right("HALTED")]
-  if has_uncounted { columns.push(:right("UNCOUNTED")) }
-  columns + [:right("STEAL%")]
-}
-
 fn vcpu_cells(vcpu: VcpuId) -> List<Text> { [vcpu.host, vcpu.guest, "{vcpu.index}"] }
-
-// Returns the times of these vCPUs, added together.
-fn total_cells(books: Books, vcpus: [VcpuId]) -> List<Text> {
-  uncounted: i128? = if books.census.writes_off {
-    vcpus.sum(vcpu => i128(books.ledgers[vcpu].account.uncounted()))
-  } else {
-    none
-  }
-
-  time_cells(vcpus.map(vcpu => books.ledgers[vcpu].account.timeline.totals), uncounted)
-}
-
-// Adds up the totals in an i128, since those of many vCPUs may not fit in an Int.
-fn time_cells(parts: [Totals], uncounted: i128?) -> List<Text> {
-  steal = parts.sum(part => i128(part.steal))
-  running = parts.sum(part => i128(part.running))
-  halted = parts.sum(part => i128(part.halted))
-  var cells: List<Text> = [seconds(steal), seconds(running), seconds(halted)]
-  if uncounted is some(time) { cells.push(seconds(time)) }
-  cells.push(percent(steal, steal + running + halted))
-  cells
-}
