@@ -44,6 +44,8 @@ pub spec fn Entry.is_like(self, other: Entry) -> Bool {
 
 pub data Interval { start: Micros, end: Micros }
 
+pub spec fn Interval.length(self) -> Int { @end - @start }
+
 pub type Account {
   pub readonly entries: List<Entry> = [],
   pub readonly last_number: Int = 0,  // The highest that has had its turn.

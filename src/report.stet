@@ -1,9 +1,9 @@
 // Turns the books into the report that the operator reads.
-import ./account { Contradiction, Interval, WriteOff }
+import ./account { Interval, WriteOff }
 import ./books { Books }
 import ./figures { Figure, Times, columns_for, without_uncounted }
 import ./formatting { Column, seconds, section }
-import ./ledger { Ledger }
+import ./listing { Listed, Unplaced, all_gaps, all_unplaced, all_waits, are_known, longest }
 import ./timeline { Window }
 import ./transition { Micros, Transition, VcpuId }
 
@@ -76,11 +76,6 @@ fn of_guest(vcpus: [VcpuId], guest: Text?) -> List<VcpuId> {
   }
 
   vcpus.filter(vcpu => guest is none or guest == vcpu.guest)
-}
-
-// True if each has a ledger, and none is there twice.
-spec fn are_known(vcpus: [VcpuId], books: Books) -> Bool {
-  vcpus.all_distinct(vcpu => vcpu) and every vcpu in vcpus { books.ledgers.has(vcpu) }
 }
 
 // True if they're just the vCPUs with a ledger whose guest has this name, on whatever host. With no
@@ -166,68 +161,18 @@ fn longest_section(books: Books, vcpus: [VcpuId], count: Size) -> Text {
   section("Longest steal intervals", vcpu_columns + span_columns + [:right("STEAL")], rows)
 }
 
-data Wait { vcpu: read VcpuId, interval: Interval }
-
-spec fn Wait.length(self) -> Int { @interval.end - @interval.start }
-
-fn wait_row(wait: Wait) -> List<Text> {
-  Interval { start, end } = wait.interval
+fn wait_row(wait: Listed<Interval>) -> List<Text> {
+  Interval { start, end } = wait.item
   vcpu_cells(wait.vcpu) + [seconds(start), seconds(end), seconds(end - start)]
-}
-
-// Lists these vCPUs' steal intervals, in order of vCPU and then of time.
-fn all_waits(books: Books, vcpus: [VcpuId]) -> List<Wait> {
-  proved require are_known(vcpus, books)
-  claim every vcpu: VcpuId {
-    result.filter(wait => wait.vcpu == vcpu).map(wait => wait.interval)
-      == if vcpus.has(vcpu) { books.waits(vcpu) } else { [] }
-  }
-
-  var waits = List<Wait>()
-  for at, vcpu in vcpus {
-    invariant every owner: VcpuId {
-      waits.filter(wait => wait.vcpu == owner).map(wait => wait.interval)
-        == if vcpus[..at].has(owner) { books.waits(owner) } else { [] }
-    }
-
-    intervals = books.ledgers[vcpu].account.steal_intervals()
-    more = intervals.map(interval => Wait { vcpu, interval })
-    prove not vcpus[..at].has(vcpu)
-    prove every owner: VcpuId {
-      more.filter(wait => wait.vcpu == owner).map(wait => wait.interval)
-        == if owner == vcpu { intervals } else { [] }
-    }
-
-    waits.append(more)
-  }
-
-  waits
-}
-
-// Returns the `count` longest, longest first.
-fn longest(take waits: List<Wait>, count: Size) -> List<Wait> {
-  claim result.size == min(count, (old waits).size)
-  claim every i in 1..result.size { result[i - 1].length() >= result[i].length() }
-
-  // None is made up or listed twice, and none that's left out is longer than one that's listed.
-  claim every wait in result { result.count_of(wait) <= (old waits).count_of(wait) }
-  claim every wait in old waits {
-    result.has(wait) or every listed in result { wait.length() <= listed.length() }
-  }
-
-  // The sort is stable, so ties stay in order.
-  waits.sort_by_int(wait => wait.interval.start - wait.interval.end)
-  waits.truncate(count)
-  waits
 }
 
 fn gap_section(books: Books, vcpus: [VcpuId]) -> Text {
   proved require are_known(vcpus, books)
   claim last section(_, _, rows) returned table
     and result == table
-    and rows == all_gaps(books, vcpus).map(item => gap_row(item))
+    and rows == all_gaps(books, vcpus).map(listed => gap_row(listed))
 
-  rows = all_gaps(books, vcpus).map(item => gap_row(item))
+  rows = all_gaps(books, vcpus).map(listed => gap_row(listed))
   number_columns: List<Column> = [:right("FIRST"), :right("LAST")]
   section(
     "Gaps written off",
@@ -236,41 +181,10 @@ fn gap_section(books: Books, vcpus: [VcpuId]) -> Text {
   )
 }
 
-data ListedGap { vcpu: read VcpuId, write_off: WriteOff }
-
-// Lists these vCPUs' gaps that have been written off, in order of vCPU and then of number.
-fn all_gaps(books: Books, vcpus: [VcpuId]) -> List<ListedGap> {
-  proved require are_known(vcpus, books)
-  claim every vcpu: VcpuId {
-    result.filter(item => item.vcpu == vcpu).map(item => item.write_off.gap)
-      == if vcpus.has(vcpu) { books.gaps_written_off(vcpu) } else { [] }
-  }
-
-  var items = List<ListedGap>()
-  for at, vcpu in vcpus {
-    invariant every owner: VcpuId {
-      items.filter(item => item.vcpu == owner).map(item => item.write_off.gap)
-        == if vcpus[..at].has(owner) { books.gaps_written_off(owner) } else { [] }
-    }
-
-    found = books.ledgers[vcpu].account.write_offs()
-    more = found.map(write_off => ListedGap { vcpu, write_off })
-    prove not vcpus[..at].has(vcpu)
-    prove every owner: VcpuId {
-      more.filter(item => item.vcpu == owner).map(item => item.write_off.gap)
-        == if owner == vcpu { found.map(one => one.gap) } else { [] }
-    }
-
-    items.append(more)
-  }
-
-  items
-}
-
-fn gap_row(item: ListedGap) -> List<Text> {
-  WriteOff { gap, start, end } = item.write_off
+fn gap_row(listed: Listed<WriteOff>) -> List<Text> {
+  WriteOff { gap, start, end } = listed.item
   length: Micros? = if start is some(from) and end is some(to) { to - from } else { none }
-  vcpu_cells(item.vcpu)
+  vcpu_cells(listed.vcpu)
     + ["{gap.first}", "{gap.last}"]
     + [start, end, length].map(time => if time is some(known) { seconds(known) } else { "-" })
 }
@@ -279,7 +193,7 @@ fn unplaced_section(books: Books, vcpus: [VcpuId]) -> Text {
   proved require are_known(vcpus, books)
   claim last section(_, _, rows) returned table
     and result == table
-    and rows == all_unplaced(books, vcpus).map(item => unplaced_row(item))
+    and rows == all_unplaced(books, vcpus).map(listed => unplaced_row(listed))
 
   columns: List<Column> = [
     :right("NUMBER"),
@@ -288,129 +202,13 @@ fn unplaced_section(books: Books, vcpus: [VcpuId]) -> Text {
     :left("TO"),
     :left("WHY"),
   ]
-  rows = all_unplaced(books, vcpus).map(item => unplaced_row(item))
+  rows = all_unplaced(books, vcpus).map(listed => unplaced_row(listed))
   section("Transitions that couldn't be placed", vcpu_columns + columns, rows)
 }
 
-data Unplaced { vcpu: read VcpuId, transition: Transition, why: Text }
-
-fn unplaced_row(item: Unplaced) -> List<Text> {
-  Transition { number, time, from, to } = item.transition
-  vcpu_cells(item.vcpu) + ["{number}", seconds(time), from.name, to.name, item.why]
-}
-
-// Lists each of these vCPUs' transitions that isn't placed exactly once, and no other.
-fn all_unplaced(books: Books, vcpus: [VcpuId]) -> List<Unplaced> {
-  proved require are_known(vcpus, books)
-  claim every vcpu: VcpuId {
-    every transition: Transition {
-      result.count(item => item.vcpu == vcpu and item.transition == transition)
-        == if vcpus.has(vcpu) and books.is_unplaced(vcpu, transition) { 1 } else { 0 }
-    }
-  }
-
-  claim if is_permutation(vcpus, books.ledgers.keys()) {
-    result.size == books.ledgers.values().sum(one => one.unplaced_count())
-  }
-
-  var items = List<Unplaced>()
-  for at, vcpu in vcpus {
-    invariant every owner: VcpuId {
-      every transition: Transition {
-        items.count(item => item.vcpu == owner and item.transition == transition)
-          == if books.is_unplaced(owner, transition) { vcpus[..at].count_of(owner) } else { 0 }
-      }
-    }
-
-    invariant items.size
-      == vcpus[..at].sum(done => books.ledgers.get(done)?.unplaced_count() else 0)
-
-    found = unplaced(books.ledgers[vcpu])
-    more = found.map(((transition, why)) => Unplaced { vcpu, transition, why })
-    prove every owner: VcpuId {
-      every transition: Transition {
-        more.count(item => item.vcpu == owner and item.transition == transition)
-          == if owner == vcpu { found.count(item => item.0 == transition) } else { 0 }
-      }
-    }
-
-    items.append(more)
-  }
-
-  prove every vcpu: VcpuId {
-    vcpus.count_of(vcpu) == if vcpus.has(vcpu) { 1 } else { 0 }
-  } by {
-    counts_once(vcpus, vcpu)
-  }
-
-  items
-}
-
-proof fn counts_once(vcpus: [VcpuId], vcpu: VcpuId) {
-  require every j in 0..vcpus.size {
-    every i in 0..j { vcpus[i] != vcpus[j] }
-  }
-
-  claim vcpus.count_of(vcpu) == if vcpus.has(vcpu) { 1 } else { 0 }
-}
-
-// Returns each transition that isn't placed, with the reason, in order of number.
-fn unplaced(ledger: Ledger) -> List<(Transition, Text)> {
-  claim every transition: Transition {
-    result.count(item => item.0 == transition) == if ledger.is_unplaced(transition) { 1 } else { 0 }
-  }
-
-  claim result.size == ledger.unplaced_count()
-
-  var found = List<(Transition, Text)>()
-  for rival in ledger.conflicts {
-    invariant every transition: Transition {
-      found.count(item => item.0 == transition)
-        == if ledger.conflicts.has(transition) and not _rest.has(transition) { 1 } else { 0 }
-    }
-
-    found.push((rival, "its number is shared"))
-  }
-
-  // Only these can tie on their numbers, and the sort at the end is stable.
-  found.sort_by(((transition, _)) => transition.sort_key())
-
-  for at, entry in ledger.account.entries {
-    invariant found.size
-      == ledger.conflicts.size + ledger.account.entries[..at].count(done => done is :refused(_, _))
-    invariant every transition: Transition {
-      found.count(item => item.0 == transition)
-        == if ledger.is_unplaced(transition)
-            and (ledger.conflicts.has(transition)
-              or transition.number <= account.last_number_in(ledger.account.entries[..at])) {
-                1
-              } else {
-                0
-              }
-    }
-
-    if entry is :refused(transition, why) { found.push((transition, explain(why))) }
-  }
-
-  for _, held in ledger.held {
-    invariant every transition: Transition {
-      found.count(item => item.0 == transition)
-        == if ledger.is_unplaced(transition) and not _rest.has(transition.number) { 1 } else { 0 }
-    }
-
-    found.push((held, "held: number {ledger.account.last_number + 1} hasn't arrived"))
-  }
-
-  found.sort_by_int(((transition, _)) => transition.number)
-  found
-}
-
-fn explain(contradiction: Contradiction) -> Text {
-  match contradiction {
-    :no_change => "it doesn't change the state"
-    :goes_back(known_until) => "it's earlier than the last one placed, at {seconds(known_until)}"
-    :wrong_state(known) => "the vCPU was {known.name}"
-  }
+fn unplaced_row(listed: Listed<Unplaced>) -> List<Text> {
+  Transition { number, time, from, to } = listed.item.transition
+  vcpu_cells(listed.vcpu) + ["{number}", seconds(time), from.name, to.name, listed.item.why]
 }
 
 fn tally(books: Books, is_final: Bool) -> Text {
