@@ -19,6 +19,20 @@ pub const two_guests = """
 
   """
 
+// Replayed together, these take 8 s, and only the last transition comes after 2 s.
+pub const ash = """
+  10 ash web 0 1 halted runnable
+  10 ash db 0 1 runnable running
+  12 ash db 0 2 running halted
+  12 ash web 0 2 runnable running
+  18 ash web 0 3 running halted
+  """
+
+pub const elm = """
+  500 elm web 0 1 running runnable
+  500.5 elm web 0 2 runnable running
+  """
+
 pub fn traces_of(text: Str) -> Traces {
   var traces = Traces.new()
   for line in text.lines() { _ = traces.add_line(line) }

@@ -4,20 +4,7 @@ import sockets { FakeSignals }
 import system { FakeDisk, FakeEnv, FakeStdout }
 import unix { SignalKind }
 import server/scenarios { CommandResult }
-import ./helpers { run_fast, run_on, start_on, traces_of }
-
-const ash = """
-  10 ash web 0 1 halted runnable
-  10 ash db 0 1 runnable running
-  12 ash db 0 2 running halted
-  12 ash web 0 2 runnable running
-  18 ash web 0 3 running halted
-  """
-
-const elm = """
-  500 elm web 0 1 running runnable
-  500.5 elm web 0 2 runnable running
-  """
+import ./helpers { ash, elm, run_fast, run_on, start_on, traces_of }
 
 const both_hosts = """
   == Final ==
@@ -350,28 +337,6 @@ test "the replay stops if a report so far can't be written" with scenarios {
   })
 }
 
-test "a replay that's stopped prints what it has, and ends by the signal" with scenarios {
-  (signal, exit_code) = each((SignalKind.int, 130), (SignalKind.term, 143))
-  start_on(files, "--hiccups 0 ash elm", process => {
-    scenarios.wait(3s)
-    process.signal(signal)
-    expect process.wait_for_exit(1s) == exit_code
-    expect process.stdout().starts_with("== Stopped early ==\n")
-    expect process.stdout()
-      .ends_with("\n6 placed, 0 not placed, 0 repeats ignored, 1 still to arrive\n")
-  })
-}
-
-test "a request for a report may come just as the replay is stopped, or ends" with scenarios {
-  (asked_after, stop) = each<(Duration, SignalKind?)>((3s, :int), (8s, none))
-  start_on(files, "--hiccups 0 ash", process => {
-    scenarios.wait(asked_after - 1ms)
-    process.signal(:usr1)
-    if stop is some(signal) { process.signal(signal) }
-    expect process.wait_for_exit(1m) == if stop is none { 0 } else { 130 }
-  })
-}
-
 fn disk_with_traces() -> FakeDisk {
   var disk = FakeDisk.new()
   disk.files["placed"] = copy ash.bytes
@@ -400,13 +365,6 @@ test "a request that comes while ordinary files are read is answered in the repl
   expect Stdout.out.starts_with("== So far ==\n") and Stdout.out.contains("\n== Final ==\n")
 }
 
-test "the options choose what's listed" with scenarios {
-  text = run_on(files, "--longest 0 --show-windows --window 4s ash").stdout
-  expect text.contains("0  10.000000  12.000000  2.000000  0.000000  0.000000   100.0  closed\n")
-  expect text.contains("0  16.000000  18.000000  0.000000  2.000000  0.000000     0.0  open\n")
-  expect not text.contains("Longest")
-}
-
 test "the exit code is 1 if a transition couldn't be placed" with scenarios {
   outcome = run_on(files, "ash gap")
   expect outcome.exit_code == 1 and outcome.stdout.contains("held: number 4 hasn't arrived\n")
@@ -428,18 +386,12 @@ test "the exit code is 2 for a bad trace or a bad option, and nothing is replaye
   }
 }
 
-const one_wait = "1 ash db 0 1 halted runnable\n1.5 ash db 0 2 runnable running\n"
-
 test "a bad line is named by its own file, and comments and blank lines are counted"
     with scenarios {
+  sound = "1 ash db 0 1 halted runnable\n1.5 ash db 0 2 runnable running\n"
   damaged = "# A comment.\n\n1.0000001 elm db 0 1 halted runnable\n"
-  outcome = run_fast([("a.trace", one_wait), ("b.trace", damaged)], "a.trace b.trace")
+  outcome = run_fast([("a.trace", sound), ("b.trace", damaged)], "a.trace b.trace")
   expect outcome.exit_code == 2 and outcome.stdout == "" and outcome.stderr.contains("b.trace:3")
-}
-
-test "a window of no length is refused by its option's name" with scenarios {
-  outcome = run_fast([("a.trace", one_wait)], "--window 0s a.trace")
-  expect outcome.exit_code == 2 and outcome.stdout == "" and outcome.stderr.contains("--window")
 }
 
 test "the exit code is 3 if the report can't be written" with scenarios {

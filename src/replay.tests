@@ -2,7 +2,7 @@ import sim
 import sockets { FakeSignals, Signals }
 import system { FakeStdout }
 import ./census { Census }
-import ./helpers { traces_of }
+import ./helpers { ash, traces_of }
 import ./runner { Pace }
 
 type Millis = Int where 1 <= it <= 50
@@ -52,13 +52,7 @@ test "however often the operator asks, they're answered, and the runners get hal
 
 test "a replay runs to its end, even if a wait for the operator's signals fails"
     with Signals = FakeSignals.new(), Stdout = FakeStdout.new() {
-  traces = traces_of("""
-    10 ash web 0 1 halted runnable
-    10 ash db 0 1 runnable running
-    12 ash db 0 2 running halted
-    12 ash web 0 2 runnable running
-    18 ash web 0 3 running halted
-    """)
+  traces = traces_of(ash)
   runners = runner.plan(traces, Pace {})
   var books = Books.new(1_000_000, Census.of(traces))
   Signals.received.answer_next(:malformed)

@@ -4,7 +4,33 @@ import sockets { FakeSignals, Signals }
 import system { FakeDisk, FakeEnv, Stdout }
 import tasks
 import unix { SignalKind }
+import server/scenarios
+import ./helpers { ash, elm, start_on }
 import ./main
+
+const files: [(Str, [u8])] = [("ash", ash), ("elm", elm)]
+
+test "a replay that's stopped prints what it has, and ends by the signal" with scenarios {
+  (signal, exit_code) = each((SignalKind.int, 130), (SignalKind.term, 143))
+  start_on(files, "--hiccups 0 ash elm", process => {
+    scenarios.wait(3s)
+    process.signal(signal)
+    expect process.wait_for_exit(1s) == exit_code
+    expect process.stdout().starts_with("== Stopped early ==\n")
+    expect process.stdout()
+      .ends_with("\n6 placed, 0 not placed, 0 repeats ignored, 1 still to arrive\n")
+  })
+}
+
+test "a request for a report may come just as the replay is stopped, or ends" with scenarios {
+  (asked_after, stop) = each<(Duration, SignalKind?)>((3s, :int), (8s, none))
+  start_on(files, "--hiccups 0 ash", process => {
+    scenarios.wait(asked_after - 1ms)
+    process.signal(:usr1)
+    if stop is some(signal) { process.signal(signal) }
+    expect process.wait_for_exit(1m) == if stop is none { 0 } else { 130 }
+  })
+}
 
 // The replay takes 10 s, and each report is about 15 KB.
 fn disk_with_trace() -> FakeDisk {
@@ -13,10 +39,6 @@ fn disk_with_trace() -> FakeDisk {
   disk.files["trace"] = trace.into_bytes()
   disk
 }
-
-with Signals = FakeSignals.new(),
-  Fs, Disk, FileInfo, FileControl = disk_with_trace(),
-  Env = FakeEnv { arguments: ["--hiccups", "0", "trace"], trusts_arguments: true }
 
 // A full pipe, whose reader makes room for a page every so often.
 type SlowReader { ms_per_page: Int, began: MonotonicTime }
@@ -60,15 +82,28 @@ table Key | signal: SignalKind {
   sigterm | :term
 }
 
-fn expect_whole_reports(key: Key, stop_after: Seconds, ask_after: Seconds?) {
-  sim.set_max_delay(0ms)
-  stop_at = stop_after * 1s + 500ms
-  Signals.after(stop_at, key.signal)
-  if ask_after is some(seconds) { Signals.after(seconds * 1s + 1ms, :usr1) }
+data Ending { exit_code: u8, took: Duration, signal: SignalKind? }
 
-  began = Clock.monotonic()
-  expect main.main() == 0
-  expect Signals.exit_signal == if Clock.monotonic() - began >= stop_at { key.signal } else { none }
+// This calls main itself, so that the test can provide the output's reader.
+fn run_and_stop(key: Key, stop_at: Duration, ask_at: Duration?) -> Ending {
+  sim.set_max_delay(0ms)
+  with Signals = FakeSignals.new(),
+      Fs, Disk, FileInfo, FileControl = disk_with_trace(),
+      Env = FakeEnv { arguments: ["--hiccups", "0", "trace"], trusts_arguments: true } {
+    Signals.after(stop_at, key.signal)
+    if ask_at is some(time) { Signals.after(time, :usr1) }
+
+    began = Clock.monotonic()
+    exit_code = main.main()
+    Ending { exit_code, took: Clock.monotonic() - began, signal: Signals.exit_signal }
+  }
+}
+
+fn expect_whole_reports(key: Key, stop_after: Seconds, ask_after: Seconds?) {
+  stop_at = stop_after * 1s + 500ms
+  ended = run_and_stop(key, stop_at, ask_after.map(seconds => seconds * 1s + 1ms))
+  expect ended.exit_code == 0
+  expect ended.signal == if ended.took >= stop_at { key.signal } else { none }
 
   reports = output().split_text("== ").list()[1..].map(report => "{report}")
   (heading, ending) = if stop_at > 10s {
@@ -109,12 +144,7 @@ test "one stop ends the command if its reader has stalled, and nothing else does
   stop_after: Seconds,
   asks: Bool,
 ) with Stdout = SlowReader { ms_per_page: 3_600_000, began: Clock.monotonic() } {
-  sim.set_max_delay(0ms)
   stop_at = stop_after * 1s + 500ms
-  Signals.after(stop_at, key.signal)
-  if asks { Signals.after(100ms, :usr1) }
-
-  began = Clock.monotonic()
-  _ = main.main()
-  expect Clock.monotonic() - began == stop_at + 5s and Signals.exit_signal == key.signal
+  ended = run_and_stop(key, stop_at, if asks { 100ms } else { none })
+  expect ended.took == stop_at + 5s and ended.signal == key.signal
 }
