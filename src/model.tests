@@ -1,19 +1,12 @@
 // Compares the whole program with the spec's words, on generated traces.
 import random
 import server/scenarios
+import ./drawn_traces {
+  Cpu, Few, Rival, Scheduler, Step, damaged_trace, losing, schedule, with_rivals,
+}
 import ./helpers { run_on, start_on }
 import ./runner { Pace }
 import ./transition { State }
-
-// In the order of the report.
-table Cpu   | guest: Str | index: Int {
-  ash_db    | "ash db"   | 0
-  ash_web_0 | "ash web"  | 0
-  ash_web_1 | "ash web"  | 1
-  elm_web   | "elm web"  | 0
-}
-
-type Few = Int where 0 <= it <= 5
 
 fn option(writes_off: Bool) -> Str {
   if writes_off { "--write-off " } else { "" }
@@ -30,30 +23,6 @@ fn rows(report: Str, title: Str, width: Size) -> List<Text> {
   (_, some(rest)) = report.cut_text("{title}\n") else return []
   (table, _) = rest.cut_text("\n\n")
   table.lines().list()[1..].map(row => row.words().list().first_items(width).join(" "))
-}
-
-// A scheduler that writes its trace, and also notes each vCPU's state in every second.
-data Scheduler { lines: List<Text> = [], seconds: Map<Cpu, List<State>> = Map() }
-
-// Each step leaves one vCPU in its state for some seconds, and then moves it to another.
-fn schedule(steps: [(Cpu, Few, Bool)]) -> Scheduler {
-  var scheduler = Scheduler {}
-  for cpu in Cpu.all {
-    var state = State.halted, seconds = List<State>()
-    for i, (_, length, goes_first_way) in steps.filter(step => step.0 == cpu) {
-      if i > 0 { seconds.extend(List.filled(length + 1, state)) }
-      next = [State.runnable, State.running, State.halted].filter(
-        other => other != state
-      )[if goes_first_way { 0 } else { 1 }]
-      scheduler.lines.push(
-        "{seconds.size} {cpu.guest} {cpu.index} {i + 1} {state.name} {next.name}"
-      )
-      scheduler.seconds[cpu] = seconds
-      state = next
-    }
-  }
-
-  scheduler
 }
 
 fn times(seconds: [State]) -> Text {
@@ -85,8 +54,7 @@ fn longest_waits(scheduler: Scheduler, cpus: [Cpu] = Cpu.all) -> List<Text> {
   waits.sorted_by(wait => -wait.0).first_items(3).map(wait => wait.1)
 }
 
-test "the report agrees with a count of each second" (steps: List<(Cpu, Few, Bool)>, seed: u8)
-    with scenarios {
+test "the report agrees with a count of each second" (steps: List<Step>, seed: u8) with scenarios {
   scheduler = schedule(steps)
   report = replay(scheduler.lines.reversed(), seed)
   cpus = scheduler.seconds.keys()
@@ -170,37 +138,13 @@ fn judge(lines: [Line], writes_off: Bool = false) -> (List<State>, List<Line>, L
   (seconds, placed, unplaced)
 }
 
-// Adds lines to a scheduler's trace. Each has an old line's vCPU and number, and either its states
-// with a time of its own, or its time with states of its own.
-fn with_rivals(trace: [Text], rivals: [Rival]) -> List<Text> {
-  var lines = copy trace
-  if trace.is_empty() { return lines }
-  for (pick, change) in rivals {
-    var words = trace[Int(pick) % trace.size].words().map(word => "{word}")
-    match change {
-      :time(time) => words[0] = "{time}"
-      :states(from, to) => {
-        words[5] = from.name
-        words[6] = to.name
-      }
-    }
-
-    lines.push(words.join(" "))
-  }
-
-  lines
-}
-
-type Change = time(u8) | states(State, State)
-type Rival = (u8, Change)
-
 test "only the time between lines that nothing disputes is counted, and the others are listed" (
-  steps: List<(Cpu, Few, Bool)>,
+  steps: List<Step>,
   rivals: List<Rival>,
   lost: u8?,
   seed: u8,
 ) with scenarios {
-  var trace = with_rivals(schedule(steps).lines, rivals.first_items(steps.size / 3 + 1))
+  var trace = damaged_trace(steps, rivals)
   if lost is some(at) and at < trace.size { _ = trace.remove(at) }
 
   var vcpu_rows = List<Text>(), unplaced_rows = List<Text>()
@@ -215,16 +159,6 @@ test "only the time between lines that nothing disputes is counted, and the othe
   report = replay(trace, seed)
   expect rows(report, "Seconds per vCPU", 6) == vcpu_rows
   expect rows(report, "Transitions that couldn't be placed", 99) == unplaced_rows
-}
-
-// Takes out a line for each pick, while there are any.
-fn losing(trace: [Text], picks: [u8]) -> List<Text> {
-  var lines = copy trace
-  for pick in picks {
-    if not lines.is_empty() { _ = lines.remove(Int(pick) % lines.size) }
-  }
-
-  lines
 }
 
 fn shown(time: Int?) -> Text {
@@ -260,14 +194,12 @@ fn uncounted(placed: [Line]) -> Int {
 }
 
 test "each gap is written off, whatever else is wrong with the trace" (
-  steps: List<(Cpu, Few, Bool)>,
+  steps: List<Step>,
   rivals: List<Rival>,
   lost: List<u8>,
   seed: u8,
 ) with scenarios {
-  // A rival whose original is lost is likely to be a contradiction.
-  disputed = with_rivals(schedule(steps).lines, rivals.first_items(steps.size / 3 + 1))
-  trace = losing(disputed, lost.first_items(disputed.size / 2))
+  trace = damaged_trace(steps, rivals, lost)
 
   var vcpu_rows = List<Text>(), gaps = List<Text>(), unplaced_rows = List<Text>()
   for cpu in Cpu.all {
@@ -286,7 +218,7 @@ test "each gap is written off, whatever else is wrong with the trace" (
   expect counts(report).last() == gaps.size
 }
 
-test "losing lines never makes up time" (steps: List<(Cpu, Few, Bool)>, lost: List<u8>, seed: u8)
+test "losing lines never makes up time" (steps: List<Step>, lost: List<u8>, seed: u8)
     with scenarios {
   scheduler = schedule(steps)
   trace = losing(scheduler.lines, lost.first_items(steps.size / 2))
@@ -326,7 +258,7 @@ fn outcome(lines: [Text], split: Size, pace: Pace, writes_off: Bool) -> (Int, Te
 }
 
 test "the final report is the same at any pace, and in any order of files and lines" (
-  steps: List<(Cpu, Few, Bool)>,
+  steps: List<Step>,
   rivals: List<Rival>,
   lost: List<u8>?,
   writes_off: Bool,
@@ -379,12 +311,12 @@ fn reports_on(
 }
 
 test "every report accounts for each different line, and none takes back what another showed" (
-  steps: List<(Cpu, Few, Bool)>,
+  steps: List<Step>,
   rivals: List<Rival>,
   pauses: List<Few>,
   seed: u8,
 ) with scenarios {
-  trace = with_rivals(schedule(steps).lines, rivals.first_items(steps.size / 3 + 1))
+  trace = damaged_trace(steps, rivals)
   reports = reports_on(trace, pauses, seed)
   for i, report in reports {
     match counts(report)[..] {
@@ -409,14 +341,13 @@ test "every report accounts for each different line, and none takes back what an
 }
 
 test "in every report that writes gaps off, the times span the transitions placed so far" (
-  steps: List<(Cpu, Few, Bool)>,
+  steps: List<Step>,
   rivals: List<Rival>,
   lost: List<u8>,
   pauses: List<Few>,
   seed: u8,
 ) with scenarios {
-  disputed = with_rivals(schedule(steps).lines, rivals.first_items(steps.size / 3 + 1))
-  trace = losing(disputed, lost.first_items(disputed.size / 2))
+  trace = damaged_trace(steps, rivals, lost)
   reports = reports_on(trace, pauses, seed, writes_off: true)
   for i, report in reports {
     [placed_count, unplaced_count, _, gaps, ..] =
@@ -445,7 +376,7 @@ type GuestName = db | web
 fn is_named(row: Str, guest: GuestName) -> Bool { row.words().get(1) == guest.name }
 
 test "a guest's longest intervals agree with a count of each second" (
-  steps: List<(Cpu, Few, Bool)>,
+  steps: List<Step>,
   guest: GuestName,
   seed: u8,
 ) with scenarios {
@@ -460,7 +391,7 @@ test "a guest's longest intervals agree with a count of each second" (
 }
 
 test "choosing a guest changes none of its rows, in any report, and none of the counts" (
-  steps: List<(Cpu, Few, Bool)>,
+  steps: List<Step>,
   rivals: List<Rival>,
   lost: List<u8>,
   writes_off: Bool,
@@ -468,11 +399,8 @@ test "choosing a guest changes none of its rows, in any report, and none of the 
   pauses: List<Few>,
   seed: u8,
 ) with scenarios {
-  disputed = with_rivals(schedule(steps).lines, rivals.first_items(steps.size / 3 + 1))
-
   // The last line makes sure that some host has such a guest.
-  trace = losing(disputed, lost.first_items(disputed.size / 2))
-    + ["0 oak {guest.name} 0 1 halted running"]
+  trace = damaged_trace(steps, rivals, lost) + ["0 oak {guest.name} 0 1 halted running"]
   wholes = reports_on(trace, pauses, seed, writes_off, "--show-windows ")
   parts = reports_on(trace, pauses, seed, writes_off, "--show-windows --guest {guest.name} ")
   expect parts.size == wholes.size
