@@ -2,6 +2,7 @@
 # Sends one SIGTERM while a report of millions of rows is being made, and expects a whole last
 # report. It takes a few minutes and about 7 GB. Run it in an empty folder, with PROGRAM set.
 set -eu
+. "$(dirname "$0")/../test/helpers.sh"
 mkfifo pipe
 
 # Starts the replay of a minute of 320 vCPUs, each of which has lost its first line. The trace is
@@ -19,17 +20,13 @@ start() {
 # Checks that the program ends by the signal, that its last report has this heading, and that every
 # report has all its rows and its last line.
 expect_whole() {
-  code=0
-  wait "$replay" || code=$?
+  expect_exit 143 wait "$replay"
   last=$(awk '
     /^== / { if (open) cut = 1; open = 1; rows = 0; heading = $0 }
     / held: / { rows++ }
     / not placed, / { if (rows != $3) cut = 1; open = 0 }
     END { print (open || cut ? "one that was cut short" : heading) }' out)
-  if [ "$code" != 143 ] || [ "$last" != "== $1 ==" ]; then
-    echo "expected exit code 143 and '$1', but got $code and '$last': $(cat err)"
-    exit 1
-  fi
+  [ "$last" = "== $1 ==" ] || fail "expected '$1', but got '$last'"
 }
 
 start

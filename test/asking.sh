@@ -1,6 +1,7 @@
 #!/bin/sh
 # Asks for reports faster than they can be made, and expects the replay to end well all the same.
 set -eu
+. "$(dirname "$0")/helpers.sh"
 mkfifo trace
 
 # Replays this many transitions, and asks until the program has gone.
@@ -22,19 +23,13 @@ replay_while_asking() {
     sleep 0.05
   done &
 
-  code=0
-  wait "$replay" || code=$?
+  expect_exit 0 wait "$replay"
   wait
-  if [ "$code" != 0 ]; then
-    echo "expected exit code 0, but got $code after: $(grep ' placed, ' out | tail -n 1)"
-    exit 1
-  fi
-
-  tail -n 1 out | grep -q "^$1 placed, 0 not placed, " || { tail -n 1 out; exit 1; }
+  tail -n 1 out | grep -q "^$1 placed, 0 not placed, " || fail "expected $1 placed"
 }
 
 replay_while_asking 1000000
-[ "$(grep -c '^== So far ==$' out)" -ge 2 ] || { echo "expected several reports so far"; exit 1; }
+[ "$(grep -c '^== So far ==$' out)" -ge 2 ] || fail "expected several reports so far"
 
 # In some of these, a request comes between the final report and the exit.
 for _ in 1 2 3 4 5; do replay_while_asking 200000; done

@@ -1,6 +1,7 @@
 #!/bin/sh
 # Asks for a report while a trace is coming through a pipe. A simulated machine has no pipes.
 set -eu
+. "$(dirname "$0")/helpers.sh"
 mkfifo pipe
 cat > trace <<'END'
 # Two guests share one core.
@@ -12,11 +13,6 @@ cat > trace <<'END'
 102.00 ash db  0 4 running  halted
 END
 
-fail() {
-  echo "$case: $1, but got exit code $code and: $(cat err out)"
-  exit 1
-}
-
 # Starts the program, and returns once it has opened the pipe, which descriptor 3 then writes to.
 start() {
   timeout --foreground -s KILL 20 sh -c 'echo $$ > pid; exec "$@"' sh \
@@ -27,14 +23,15 @@ start() {
 
 send() { kill "-$1" "$(cat pid)"; }
 
+# Waits for the program to exit with this code, and then closes the pipe.
 finish() {
-  code=0
-  wait "$job" || code=$?
+  expect_exit "$1" wait "$job"
   exec 3>&-
 }
 
 expect_refusal() {
-  [ "$code" = 2 ] && [ ! -s out ] && [ "$(wc -l < err)" = 1 ] && grep -q 'may be cut short' err ||
+  finish 2
+  [ ! -s out ] && [ "$(wc -l < err)" = 1 ] && grep -q 'may be cut short' err ||
     fail "expected a refusal"
 }
 
@@ -44,7 +41,6 @@ start --speed 1000 pipe
 head -n 4 trace >&3
 send QUIT
 exec 3>&-
-finish
 expect_refusal
 
 # Wherever the trace is cut, and whatever else was given or asked, there's only the refusal. It
@@ -59,7 +55,6 @@ for cut in $(seq 0 13 "$size") "$size"; do
       head -c "$cut" trace >&3
       for signal in $signals; do send "$signal" 2> /dev/null || true; done
       exec 3>&-
-      finish
       expect_refusal
     done
   done
@@ -68,7 +63,6 @@ done
 case="a writer that outlives Ctrl-\\"
 start --speed 1000 pipe
 send QUIT
-finish
 expect_refusal
 
 awk 'BEGIN { for (i = 0; i < 1000000; i++) print "0 elm mail 0 1 halted runnable" }' > long
@@ -78,17 +72,16 @@ cat trace >&3
 exec 3>&-
 sleep 0.1
 send QUIT
-finish
 expect_refusal
 
 # Any other request is answered, and leaves the final report as it would have been.
 expect_answers() {
-  [ "$code" = 0 ] && [ ! -s err ] && [ "$(grep -c '^== So far ==$' out)" = "$1" ] &&
+  [ ! -s err ] && [ "$(grep -c '^== So far ==$' out)" = "$1" ] &&
     sed -n '/^== Final ==$/,$p' out | cmp -s - whole ||
     fail "expected $1 reports so far, and the whole final one"
 }
 
-"$PROGRAM" --hiccups 0 --speed 1000 trace > whole
+expect_exit 0 "$PROGRAM" --hiccups 0 --speed 1000 trace > whole
 for cut in 0 40 100 "$size"; do
   case="USR1 after $cut bytes"
   start --speed 10 pipe
@@ -96,7 +89,7 @@ for cut in 0 40 100 "$size"; do
   send USR1
   tail -c "+$((cut + 1))" trace >&3
   exec 3>&-
-  finish
+  finish 0
   expect_answers 1
 done
 
@@ -108,16 +101,15 @@ exec 3>&-
 send USR1
 until [ -s out ]; do sleep 0.01; done
 send QUIT
-finish
+finish 0
 expect_answers 2
 
 # A pipe has nothing left for a second reading, but that doesn't make it an empty trace.
 case="a pipe that's given twice"
-code=0
-cat trace | "$PROGRAM" --hiccups 0 --speed 1000 /dev/stdin /dev/stdin > out 2> err || code=$?
+cat trace | expect_exit 0 "$PROGRAM" --hiccups 0 --speed 1000 /dev/stdin /dev/stdin > out 2> err
 expect_answers 0
 
 case="an empty pipe"
-true | "$PROGRAM" --hiccups 0 --speed 1000 trace /dev/stdin > out 2> err || code=$?
-[ "$code" = 0 ] && cmp -s out whole &&
-  [ "$(cat err)" = "steal-ledger: /dev/stdin has no transitions" ] || fail "expected a warning"
+true | expect_exit 0 "$PROGRAM" --hiccups 0 --speed 1000 trace /dev/stdin > out 2> err
+cmp -s out whole && [ "$(cat err)" = "steal-ledger: /dev/stdin has no transitions" ] ||
+  fail "expected a warning"

@@ -1,17 +1,12 @@
 #!/bin/sh
 # Sends one SIGTERM while a report is being printed. slow/stopping.sh does so while one is made.
 set -eu
+. "$(dirname "$0")/helpers.sh"
 mkfifo output
 
 # Every transition is held, so the report is 8 MB, which is too long for a pipe.
 awk 'BEGIN { for (n = 2; n <= 100001; n++) print "0 ash web 0", n, "halted runnable" }' > trace
-"$PROGRAM" --hiccups 0 trace > whole 2> suggestion || [ $? = 1 ]
-
-expect_ended_by_signal() {
-  code=0
-  wait "$replay" || code=$?
-  [ "$code" = 143 ] || { echo "expected exit code 143, but got $code: $(cat err)"; exit 1; }
-}
+expect_exit 1 "$PROGRAM" --hiccups 0 trace > whole 2> suggestion
 
 # The reader takes 8 s over the final report, and the signal comes after its first line.
 "$PROGRAM" --hiccups 0 trace > output 2> err &
@@ -23,7 +18,7 @@ replay=$!
   for _ in $(seq 16); do sleep 0.5; head -c 8192; done
   cat
 } < output > out
-expect_ended_by_signal
+expect_exit 143 wait "$replay"
 cmp out whole
 cmp err suggestion
 
@@ -34,4 +29,4 @@ replay=$!
 exec 3< output
 read -r _ <&3
 kill -TERM "$(cat pid)"
-expect_ended_by_signal
+expect_exit 143 wait "$replay"
