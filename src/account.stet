@@ -9,13 +9,13 @@ pub type Contradiction = no_change | goes_back(known_until: Micros) | wrong_stat
 pub type Entry =
   | placed(Transition)
   | refused(Transition, Contradiction)
-  | skipped(Number)  // Different transitions share the number, so none of them is entered.
+  | shared(Number)  // Different transitions share the number, so none of them is entered.
   | written_off(Gap)
 
 pub fn Entry.transition(self) -> Transition? {
   match self {
     :placed(transition) | :refused(transition, _) => transition
-    :skipped(_) | :written_off(_) => none
+    :shared(_) | :written_off(_) => none
   }
 }
 
@@ -26,7 +26,7 @@ pub spec fn Entry.gap(self) -> Gap? {
 pub fn Entry.last_number(self) -> Number {
   match self {
     :placed(transition) | :refused(transition, _) => transition.number
-    :skipped(number) => number
+    :shared(number) => number
     :written_off(gap) => gap.last
   }
 }
@@ -270,13 +270,13 @@ pub fn Account.enter(edit self, transition: Transition) {
 }
 
 // Passes over the next number, which is shared. The time on both sides of it goes uncounted.
-pub fn Account.skip(edit self, number: Number) {
+pub fn Account.pass_shared(edit self, number: Number) {
   require number == @next_number()
-  claim @entries == old @entries + [Entry.skipped(number)]
+  claim @entries == old @entries + [Entry.shared(number)]
   claim identical(@timeline, old @timeline)
 
   @last_number = number
-  @entries.push(:skipped(number))
+  @entries.push(:shared(number))
 }
 
 // Passes over the next numbers, which are lost. The time across them goes uncounted.
@@ -295,7 +295,7 @@ fn Account.after(self, step: Entry) -> Account? {
   match step {
     :placed(transition) | :refused(transition, _) if transition.number == @next_number() =>
       next.enter(transition)
-    :skipped(number) if number == @next_number() => next.skip(number)
+    :shared(number) if number == @next_number() => next.pass_shared(number)
     :written_off(gap) if gap.first == @next_number() => next.write_off(gap)
     else => return none
   }
@@ -303,7 +303,8 @@ fn Account.after(self, step: Entry) -> Account? {
   next
 }
 
-// The account that's made by entering these entries' transitions in order, and skipping as they do.
+// The account that's made by entering these entries' transitions in order, and passing over the
+// rest.
 pub spec fn replayed(window_length: WindowLength, entries: [Entry]) -> Account? {
   last = entries.last() else return Account.new(window_length)
   (try replayed(window_length, entries[..entries.size - 1])).after(last)
@@ -502,7 +503,7 @@ pub fn Account.write_offs(self) -> List<WriteOff> {
         ended = found.size
         start = transition.time
       }
-      :refused(_, _) | :skipped(_) => {}
+      :refused(_, _) | :shared(_) => {}
     }
   }
 

@@ -70,7 +70,7 @@ test "at every step, no window holds more than its length, and steal is within t
 }
 
 type Step = report(Transition) | read_ledger
-type Answer = receipt(Receipt) | ledger(steal: Int, held: List<Int>, conflicts: Int)
+type Answer = receipt(Receipt) | ledger(steal: Int, held: List<Int>, sharers: Int)
 
 // The spec's rules for one vCPU whose states agree. It keeps only what has arrived.
 data Model { shared_number: Int, lost_number: Int?, arrived: List<Transition> = [] }
@@ -89,15 +89,15 @@ fn Model.has_gap_before(self, number: Int) -> Bool {
 fn Model.report(edit self, transition: Transition) -> Receipt {
   if @arrived.has(transition) { return :repeated }
   @arrived.push(transition)
-  if transition.number == @shared_number { return :conflict }
+  if transition.number == @shared_number { return :shared }
   if @has_gap_before(transition.number) { :held } else { :entered }
 }
 
 fn Model.ledger(self) -> Answer {
-  var steal = 0, held = List<Int>(), conflicts = 0
+  var steal = 0, held = List<Int>(), sharers = 0
   for transition in @arrived {
     if transition.number == @shared_number {
-      conflicts += 1
+      sharers += 1
     } else if @has_gap_before(transition.number) {
       held.push(transition.number)
     } else if @numbered(transition.number - 1) is some(before) and before.to == :runnable {
@@ -105,7 +105,7 @@ fn Model.ledger(self) -> Answer {
     }
   }
 
-  :ledger(steal, held.sorted(), conflicts)
+  :ledger(steal, held.sorted(), sharers)
 }
 
 fn fits(edit model: Model, call: Call<Step, Answer>) -> Bool {
@@ -115,9 +115,9 @@ fn fits(edit model: Model, call: Call<Step, Answer>) -> Bool {
   }
 }
 
-// Returns five transitions and a rival for one of them, so callers often repeat or contest one.
-// Another of the five may be lost.
-fn contested_trace(shared_number: Int, lost_number: Int?) -> Traces {
+// Returns five transitions and a sixth that shares a number with one, so callers often report the
+// same number. Another of the five may be lost.
+fn small_trace(shared_number: Int, lost_number: Int?) -> Traces {
   lines = [(1, 10), (2, 22), (3, 30), (4, 44), (5, 50), (shared_number, shared_number * 10 + 7)]
     .filter(((number, _)) => number != lost_number)
     .map(((number, time)) => {
@@ -133,7 +133,7 @@ test "some sequential order of the runners' reports explains their receipts and 
   timing = Timing { gaps: [0ms, 1ms], cancel_one_in: 6, cancel_within: 1ms }
   shared_number = each(1..6)
   lost_number = each<Int?>(none, shared_number % 4 + 1)
-  traces = contested_trace(shared_number, lost_number)
+  traces = small_trace(shared_number, lost_number)
   var books = Books.new(25, Census.of(traces, writes_off: lost_number is not none))
   var (_, calls) = with Accountant = mailbox.new() {
     simulate(
@@ -155,7 +155,7 @@ test "some sequential order of the runners' reports explains their receipts and 
   final = Answer.ledger(
     ledger.account.timeline.totals.steal,
     ledger.held.keys().sorted(),
-    ledger.conflicts.size,
+    ledger.sharers.size,
   )
   calls.push([concurrency_check.call(Step.read_ledger, Timing { gaps: [1s] }, _ => final)])
   expect concurrency_check.find_violation(

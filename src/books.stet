@@ -152,17 +152,17 @@ pub proof fn order_makes_no_difference(a: Books, b: Books) {
   }
 }
 
-// Intervals lie between placed transitions, so none begins or ends at one that the traces dispute.
-pub proof fn nothing_disputed_is_placed(
+// Intervals lie between placed transitions, so none begins or ends at one whose number is shared.
+pub proof fn no_sharer_is_placed(
   books: Books,
   traces: Traces,
   vcpu: VcpuId,
   one: Transition,
-  rival: Transition,
+  other: Transition,
 ) {
   require books.census.is_of(traces)
-  require traces.by_vcpu.get(vcpu) is some(recorded) and recorded.has(one) and recorded.has(rival)
-  require one.number == rival.number and one != rival
+  require traces.by_vcpu.get(vcpu) is some(recorded) and recorded.has(one) and recorded.has(other)
+  require one.number == other.number and one != other
   claim if books.ledgers.get(vcpu) is some(own) { not own.is_placed(one) }
 }
 
@@ -230,7 +230,7 @@ pub proof fn losing_lines_makes_up_no_time(
 
   account.a_part_fits(part.account, whole.account)
   prove every number: Int { not books.census.shares(vcpu, number) }
-  prove part.conflicts.is_empty()
+  prove part.sharers.is_empty()
 }
 
 pub spec fn Books.are_all_placed(self) -> Bool {
@@ -265,7 +265,7 @@ pub fn Books.unplaced_count(self) -> Int {
   var count = 0
   for _, one in @ledgers {
     contradictions = one.account.entries.count(entry => entry is :refused(_, _))
-    count += contradictions + one.held.size + one.conflicts.size
+    count += contradictions + one.held.size + one.sharers.size
   }
 
   count

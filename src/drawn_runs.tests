@@ -1,7 +1,7 @@
 // Compares the whole program with the model, and with itself, on drawn traces.
 import random
 import server/scenarios
-import ./drawn_traces { Cpu, Few, Rival, Step, damaged_trace, losing, schedule, with_rivals }
+import ./drawn_traces { Cpu, Few, Sharer, Step, damaged_trace, losing, schedule, with_sharers }
 import ./helpers { run_on, start_on }
 import ./model
 import ./report_text { counts, rows, totals, whole_seconds }
@@ -50,13 +50,13 @@ test "however little sense a trace makes, each different line is placed or liste
   expect report.contains("\n{unlisted.size} placed, {listed.size} not placed, ")
 }
 
-test "only the time between lines that nothing disputes is counted, and the others are listed" (
+test "only the time between lines that share no number is counted, and the others are listed" (
   steps: List<Step>,
-  rivals: List<Rival>,
+  sharers: List<Sharer>,
   lost: u8?,
   seed: u8,
 ) with scenarios {
-  var trace = damaged_trace(steps, rivals)
+  var trace = damaged_trace(steps, sharers)
   if lost is some(at) and at < trace.size { _ = trace.remove(at) }
 
   var vcpu_rows = List<Text>(), unplaced_rows = List<Text>()
@@ -75,11 +75,11 @@ test "only the time between lines that nothing disputes is counted, and the othe
 
 test "each gap is written off, whatever else is wrong with the trace" (
   steps: List<Step>,
-  rivals: List<Rival>,
+  sharers: List<Sharer>,
   lost: List<u8>,
   seed: u8,
 ) with scenarios {
-  trace = damaged_trace(steps, rivals, lost)
+  trace = damaged_trace(steps, sharers, lost)
 
   var vcpu_rows = List<Text>(), gaps = List<Text>(), unplaced_rows = List<Text>()
   for cpu in Cpu.all {
@@ -140,14 +140,14 @@ fn outcome(lines: [Text], split: Size, pace: Pace, writes_off: Bool) -> (Int, Te
 
 test "the final report is the same at any pace, and in any order of files and lines" (
   steps: List<Step>,
-  rivals: List<Rival>,
+  sharers: List<Sharer>,
   lost: List<u8>?,
   writes_off: Bool,
   pace: Pace,
   split: u8,
 ) with scenarios {
   trace =
-    losing(with_rivals(schedule(steps).lines, rivals), (lost else []).first_items(steps.size / 2))
+    losing(with_sharers(schedule(steps).lines, sharers), (lost else []).first_items(steps.size / 2))
   var shuffled = copy trace, rng = random.new(pace.seed)
   rng.shuffle(edit shuffled)
   expect outcome(shuffled, min(Int(split), trace.size), pace, writes_off)
@@ -179,11 +179,11 @@ fn reports_on(
 
 test "every report accounts for each different line, and none takes back what another showed" (
   steps: List<Step>,
-  rivals: List<Rival>,
+  sharers: List<Sharer>,
   pauses: List<Few>,
   seed: u8,
 ) with scenarios {
-  trace = damaged_trace(steps, rivals)
+  trace = damaged_trace(steps, sharers)
   reports = reports_on(trace, pauses, seed)
   for i, report in reports {
     match counts(report)[..] {
@@ -209,12 +209,12 @@ test "every report accounts for each different line, and none takes back what an
 
 test "in every report that writes gaps off, the times span the transitions placed so far" (
   steps: List<Step>,
-  rivals: List<Rival>,
+  sharers: List<Sharer>,
   lost: List<u8>,
   pauses: List<Few>,
   seed: u8,
 ) with scenarios {
-  trace = damaged_trace(steps, rivals, lost)
+  trace = damaged_trace(steps, sharers, lost)
   reports = reports_on(trace, pauses, seed, writes_off: true)
   for i, report in reports {
     [placed_count, unplaced_count, _, gaps, ..] =
@@ -259,7 +259,7 @@ test "a guest's longest intervals agree with a count of each second" (
 
 test "choosing a guest changes none of its rows, in any report, and none of the counts" (
   steps: List<Step>,
-  rivals: List<Rival>,
+  sharers: List<Sharer>,
   lost: List<u8>,
   writes_off: Bool,
   guest: GuestName,
@@ -267,7 +267,7 @@ test "choosing a guest changes none of its rows, in any report, and none of the 
   seed: u8,
 ) with scenarios {
   // The last line makes sure that some host has such a guest.
-  trace = damaged_trace(steps, rivals, lost) + ["0 oak {guest.name} 0 1 halted running"]
+  trace = damaged_trace(steps, sharers, lost) + ["0 oak {guest.name} 0 1 halted running"]
   wholes = reports_on(trace, pauses, seed, writes_off, "--show-windows ")
   parts = reports_on(trace, pauses, seed, writes_off, "--show-windows --guest {guest.name} ")
   expect parts.size == wholes.size

@@ -39,10 +39,10 @@ pub fn schedule(steps: [Step]) -> Scheduler {
 
 // Adds lines to a scheduler's trace. Each has an old line's vCPU and number, and either its states
 // with a time of its own, or its time with states of its own.
-pub fn with_rivals(trace: [Text], rivals: [Rival]) -> List<Text> {
+pub fn with_sharers(trace: [Text], sharers: [Sharer]) -> List<Text> {
   var lines = copy trace
   if trace.is_empty() { return lines }
-  for (pick, change) in rivals {
+  for (pick, change) in sharers {
     var words = trace[Int(pick) % trace.size].words().map(word => "{word}")
     match change {
       :time(time) => words[0] = "{time}"
@@ -59,7 +59,7 @@ pub fn with_rivals(trace: [Text], rivals: [Rival]) -> List<Text> {
 }
 
 pub type Change = time(u8) | states(State, State)
-pub type Rival = (u8, Change)
+pub type Sharer = (u8, Change)
 
 // Takes out a line for each pick, while there are any.
 pub fn losing(trace: [Text], picks: [u8]) -> List<Text> {
@@ -71,9 +71,9 @@ pub fn losing(trace: [Text], picks: [u8]) -> List<Text> {
   lines
 }
 
-// A scheduler's trace with rivals for up to about a third of its lines, which then loses up to half
-// of all that it has. A rival whose original is lost is likely to be a contradiction.
-pub fn damaged_trace(steps: [Step], rivals: [Rival], lost: [u8] = []) -> List<Text> {
-  lines = with_rivals(schedule(steps).lines, rivals.first_items(steps.size / 3 + 1))
+// A scheduler's trace with sharers for up to about a third of its lines, which then loses up to
+// half of all that it has. A sharer whose original is lost is likely to be a contradiction.
+pub fn damaged_trace(steps: [Step], sharers: [Sharer], lost: [u8] = []) -> List<Text> {
+  lines = with_sharers(schedule(steps).lines, sharers.first_items(steps.size / 3 + 1))
   losing(lines, lost.first_items(lines.size / 2))
 }

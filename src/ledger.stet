@@ -11,14 +11,14 @@ pub type Receipt =
   | entered   // It was next in order. The account has it, perhaps as a contradiction.
   | held      // One before it is missing.
   | repeated  // It had been recorded before.
-  | conflict  // Its number is shared, so it's set aside.
+  | shared    // Its number is shared, so it's neither entered nor held.
 
 pub type Ledger {
   pub readonly account: Account,
   pub readonly shared_numbers: Set<Int>,
   pub readonly lost: Gaps,
   pub readonly held: Map<Int, Transition> = Map(),
-  pub readonly conflicts: Set<Transition> = Set(),
+  pub readonly sharers: Set<Transition> = Set(),  // The transitions with a shared number.
 }
   // A transition is only held while one before it is missing, and nothing waits for a number
   // that's shared or lost.
@@ -27,12 +27,12 @@ pub type Ledger {
   }
   claim if @account.next_number() is some(next) { is_awaited(next, @shared_numbers, @lost) }
 
-  // A transition with a shared number is never entered or held, and no other is set aside. Only
+  // A transition with a shared number is never entered or held, and no other is a sharer. Only
   // whole gaps are written off.
   claim every entry in @account.entries { is_right_kind(entry, @shared_numbers, @lost) }
   claim every number, _ in @held { is_awaited(number, @shared_numbers, @lost) }
-  claim every rival in @conflicts {
-    @shared_numbers.has(rival.number) and not @lost.covers(rival.number)
+  claim every sharer in @sharers {
+    @shared_numbers.has(sharer.number) and not @lost.covers(sharer.number)
   }
 
   // The account depends only on the transitions in it, and not on when they arrived.
@@ -46,7 +46,7 @@ spec fn is_right_kind(entry: Entry, shared_numbers: Set<Int>, lost: Gaps) -> Boo
   match entry {
     :placed(transition) | :refused(transition, _) =>
       is_awaited(transition.number, shared_numbers, lost)
-    :skipped(number) => shared_numbers.has(number) and not lost.covers(number)
+    :shared(number) => shared_numbers.has(number) and not lost.covers(number)
     :written_off(gap) => lost.runs.has(gap)
   }
 }
@@ -57,7 +57,7 @@ pub fn Ledger.new(
   take lost: Gaps = Gaps.new(),
 ) -> Ledger {
   claim every entry in result.account.entries { entry.transition() is none }
-  claim result.held.is_empty() and result.conflicts.is_empty()
+  claim result.held.is_empty() and result.sharers.is_empty()
   claim result.placed_count() == 0 and result.unplaced_count() == 0
   claim result.account.timeline.window_length == window_length
   claim identical(result.shared_numbers, old shared_numbers) and result.lost == old lost
@@ -69,7 +69,7 @@ pub fn Ledger.new(
     if lost.around(next) is some(gap) {
       account.write_off(gap)
     } else if shared_numbers.has(next) {
-      account.skip(next)
+      account.pass_shared(next)
     } else {
       break
     }
@@ -78,14 +78,13 @@ pub fn Ledger.new(
   Ledger { account, shared_numbers, lost }
 }
 
-// True if the transition is in the account or is held.
-pub spec fn Ledger.stands(self, transition: Transition) -> Bool {
+pub spec fn Ledger.is_entered_or_held(self, transition: Transition) -> Bool {
   @held.get(transition.number) == transition
     or any entry in @account.entries { entry.transition() == transition }
 }
 
 pub spec fn Ledger.has(self, transition: Transition) -> Bool {
-  @stands(transition) or @conflicts.has(transition)
+  @is_entered_or_held(transition) or @sharers.has(transition)
 }
 
 pub spec fn Ledger.is_placed(self, transition: Transition) -> Bool {
@@ -101,7 +100,7 @@ pub spec fn Ledger.placed_count(self) -> Int {
 }
 
 pub spec fn Ledger.unplaced_count(self) -> Int {
-  @account.entries.count(entry => entry is :refused(_, _)) + @held.size + @conflicts.size
+  @account.entries.count(entry => entry is :refused(_, _)) + @held.size + @sharers.size
 }
 
 pub spec fn Ledger.gap_count(self) -> Int {
@@ -117,13 +116,13 @@ pub proof fn none_unplaced(one: Ledger) {
   }
 
   prove every _, transition in one.held { one.is_unplaced(transition) }
-  prove every transition in one.conflicts { one.is_unplaced(transition) }
+  prove every transition in one.sharers { one.is_unplaced(transition) }
 }
 
 // Returns the transition that's entered or held with this number.
 fn Ledger.numbered(self, number: Number) -> Transition? {
   claim every first: Transition {
-    (result == first) == (first.number == number and @stands(first))
+    (result == first) == (first.number == number and @is_entered_or_held(first))
   }
 
   if number <= @account.last_number {
@@ -136,7 +135,7 @@ fn Ledger.numbered(self, number: Number) -> Transition? {
 // What happens to a transition that arrives now.
 pub spec fn Ledger.receipt_for(self, arrival: Transition) -> Receipt {
   if @has(arrival) { return :repeated }
-  if @shared_numbers.has(arrival.number) { return :conflict }
+  if @shared_numbers.has(arrival.number) { return :shared }
   if arrival.number == @account.last_number + 1 { :entered } else { :held }
 }
 
@@ -161,11 +160,11 @@ pub fn Ledger.record(edit self, arrival: Transition) -> Receipt {
   // Nothing is counted until the next transition in order arrives.
   claim if arrival.number != old @account.last_number + 1 { identical(@account, old @account) }
 
-  // What was entered stays as it was, and what was entered or held is never set aside.
+  // What was entered stays as it was, and what was entered or held still is one or the other.
   claim (old @account.entries).is_prefix_of(@account.entries)
   claim @account.timeline.totals.covers(old @account.timeline.totals)
   claim every first: Transition {
-    if (old self).stands(first) { @stands(first) }
+    if (old self).is_entered_or_held(first) { @is_entered_or_held(first) }
   }
 
   claim @account.timeline.window_length == old @account.timeline.window_length
@@ -174,7 +173,7 @@ pub fn Ledger.record(edit self, arrival: Transition) -> Receipt {
   if @lost.around(arrival.number) is not none { panic("no transition has a lost number") }
 
   if @shared_numbers.has(arrival.number) {
-    return if @conflicts.add(arrival) { :conflict } else { :repeated }
+    return if @sharers.add(arrival) { :shared } else { :repeated }
   }
 
   if @numbered(arrival.number) is some(first) {
@@ -202,13 +201,13 @@ pub fn Ledger.record(edit self, arrival: Transition) -> Receipt {
     invariant (old @account.entries).is_prefix_of(@account.entries)
     invariant @account.timeline.totals.covers(old @account.timeline.totals)
     invariant every first: Transition {
-      if (old self).stands(first) { @stands(first) }
+      if (old self).is_entered_or_held(first) { @is_entered_or_held(first) }
     }
 
     if @lost.around(next) is some(gap) {
       @account.write_off(gap)
     } else if @shared_numbers.has(next) {
-      @account.skip(next)
+      @account.pass_shared(next)
     } else {
       @account.enter(@held.swap_remove(next) else break)
     }
@@ -284,7 +283,7 @@ proof fn is_contained(a: Ledger, b: Ledger) {
   }
 
   require a.shared_numbers == b.shared_numbers and a.lost == b.lost
-  claim every rival in a.conflicts { b.conflicts.has(rival) }
+  claim every sharer in a.sharers { b.sharers.has(sharer) }
   claim a.account.entries.size <= b.account.entries.size
   claim every i, entry in a.account.entries { b.account.entries[i].is_like(entry) }
 
@@ -316,7 +315,7 @@ proof fn has_like_entry(a: Ledger, b: Ledger, at: Int) {
   prove account.last_number_in(b.account.entries[..at]) + 1 == entry.first_number()
   if entry.transition() is some(transition) {
     prove a.has(transition)
-    prove b.stands(transition)
+    prove b.is_entered_or_held(transition)
   }
 
   prove at < b.account.entries.size

@@ -20,7 +20,7 @@ test "early transitions are held until the gap is filled" {
   expect ledger.held.is_empty()
 }
 
-test "a repeat changes nothing, whether the first was placed, held, refused or set aside" {
+test "a repeat changes nothing, whether the first was placed, held, refused or a sharer" {
   arrivals = [
     wakes,
     Transition { ..runs, from: :halted },
@@ -30,20 +30,20 @@ test "a repeat changes nothing, whether the first was placed, held, refused or s
   ]
   var ledger = Ledger.new(100, Set.of([5]))
   for arrival in arrivals { _ = ledger.record(arrival) }
-  expect ledger.held.size == 1 and ledger.conflicts.size == 2
+  expect ledger.held.size == 1 and ledger.sharers.size == 2
 
   before = ledger
   expect ledger.record(arrivals[each(0..5)]) == :repeated
   expect ledger == before
 }
 
-test "of two transitions with one number, neither stands" {
+test "of two transitions with one number, neither is entered or held" {
   var ledger = Ledger.new(100, Set.of([2]))
-  rival = Transition { ..runs, time: 19 }
-  expect [runs, rival, wakes].map(arrival => ledger.record(arrival))
-    == [Receipt.conflict, Receipt.conflict, Receipt.entered]
+  other = Transition { ..runs, time: 19 }
+  expect [runs, other, wakes].map(arrival => ledger.record(arrival))
+    == [Receipt.shared, Receipt.shared, Receipt.entered]
   expect ledger.account.timeline.totals == Totals {} and ledger.account.state() is none
-  expect ledger.conflicts.keys() == [runs, rival]
+  expect ledger.sharers.keys() == [runs, other]
 }
 
 test "nothing is held for a shared number, even before its transitions have arrived" {
@@ -126,7 +126,7 @@ test "the highest number can have its turn, whether or not it's shared" {
   is_shared = each(false, true)
   var ledger =
     Ledger.new(100, if is_shared { Set.of([highest.number]) } else { Set() }, Gaps.among([highest]))
-  expect ledger.record(highest) == if is_shared { :conflict } else { :entered }
+  expect ledger.record(highest) == if is_shared { :shared } else { :entered }
   expect ledger.record(highest) == :repeated
   expect ledger.account.entries.size == 2 and ledger.account.next_number() is none
 }

@@ -122,13 +122,13 @@ fn unplaced(ledger: Ledger) -> List<Unplaced> {
   claim result.size == ledger.unplaced_count()
 
   var found = List<Unplaced>()
-  for rival in ledger.conflicts {
+  for sharer in ledger.sharers {
     invariant every transition: Transition {
       found.count(item => item.transition == transition)
-        == if ledger.conflicts.has(transition) and not _rest.has(transition) { 1 } else { 0 }
+        == if ledger.sharers.has(transition) and not _rest.has(transition) { 1 } else { 0 }
     }
 
-    found.push(Unplaced { transition: rival, why: "its number is shared" })
+    found.push(Unplaced { transition: sharer, why: "its number is shared" })
   }
 
   // Only these can tie on their numbers, and the sort at the end is stable.
@@ -136,11 +136,11 @@ fn unplaced(ledger: Ledger) -> List<Unplaced> {
 
   for at, entry in ledger.account.entries {
     invariant found.size
-      == ledger.conflicts.size + ledger.account.entries[..at].count(done => done is :refused(_, _))
+      == ledger.sharers.size + ledger.account.entries[..at].count(done => done is :refused(_, _))
     invariant every transition: Transition {
       found.count(item => item.transition == transition)
         == if ledger.is_unplaced(transition)
-            and (ledger.conflicts.has(transition)
+            and (ledger.sharers.has(transition)
               or transition.number <= account.last_number_in(ledger.account.entries[..at])) {
                 1
               } else {

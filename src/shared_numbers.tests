@@ -252,7 +252,7 @@ test "a shared number's times make nothing go back, and it leaves the state unkn
   }
 }
 
-test "a report so far counts nothing at a shared number whose rival is still to arrive"
+test "a report so far counts nothing at a shared number whose other sharer is still to arrive"
     with scenarios {
   trace = """
     0 ash db 0 1 halted runnable

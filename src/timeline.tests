@@ -27,7 +27,7 @@ test "the longest possible interval takes two of the shortest windows" {
 
 type ShortWindow = Int where 1 <= it <= 20
 
-// A step with no state is skipped time.
+// A step with no state is time that isn't counted.
 test "each window matches a count of its microseconds" (
   length: ShortWindow,
   steps: List<(State?, u8)>,
