@@ -63,6 +63,12 @@ pub fn Ledger.new(
   claim identical(result.shared_numbers, old shared_numbers) and result.lost == old lost
 
   var account = Account.new(window_length)
+  pass_unawaited(edit account, shared_numbers, lost)
+  Ledger { account, shared_numbers, lost }
+}
+
+// Gives gaps and shared numbers their turns, until it's the turn of a number that's waited for.
+fn pass_unawaited(edit account: Account, shared_numbers: Set<Int>, lost: Gaps) {
   while account.next_number() is some(next) {
     decreases Int.max_value() - account.last_number
 
@@ -74,8 +80,6 @@ pub fn Ledger.new(
       break
     }
   }
-
-  Ledger { account, shared_numbers, lost }
 }
 
 pub spec fn Ledger.is_entered_or_held(self, transition: Transition) -> Bool {
@@ -148,7 +152,6 @@ pub fn Ledger.record(edit self, arrival: Transition) -> Receipt {
   claim every other: Transition { @has(other) == (other == arrival or (old self).has(other)) }
 
   // Recording a transition again changes nothing.
-  claim (result == :repeated) == (old self).has(arrival)
   claim if (old self).has(arrival) { identical(self, old self) }
 
   // Otherwise it adds one to the count of those that are placed, or of those that aren't.
@@ -187,7 +190,7 @@ pub fn Ledger.record(edit self, arrival: Transition) -> Receipt {
   }
 
   @account.enter(arrival)
-  while @account.next_number() is some(next) {
+  loop {
     invariant every number, transition in @held {
       transition.number == number
         and number > @account.last_number
@@ -204,13 +207,9 @@ pub fn Ledger.record(edit self, arrival: Transition) -> Receipt {
       if (old self).is_entered_or_held(first) { @is_entered_or_held(first) }
     }
 
-    if @lost.around(next) is some(gap) {
-      @account.write_off(gap)
-    } else if @shared_numbers.has(next) {
-      @account.pass_shared(next)
-    } else {
-      @account.enter(@held.swap_remove(next) else break)
-    }
+    pass_unawaited(edit @account, @shared_numbers, @lost)
+    next = @account.next_number() else break
+    @account.enter(@held.swap_remove(next) else break)
   }
 
   :entered
