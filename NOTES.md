@@ -20,7 +20,8 @@
 **Reading**
 - A malformed line stops the command before the replay, and is named by file and line.
 - The refusal of a trace that may be cut short comes without waiting for the pipe's writer, and takes the place of any other message about the traces or the guest.
-- Traces with no transitions are named once all have been read, so not if one is refused, but before an unknown guest is. A name that's given twice is one trace.
+- A request for a report that comes while the traces are being read, and doesn't refuse them, is answered once the replay begins.
+- Traces with no transitions are named on standard error once all have been read, so not if one is refused, but before an unknown guest is. A name that's given twice is one trace. The warning changes neither the report nor the exit code.
 
 **The replay**
 - The hosts' clocks needn't agree. Each host's replay starts from the earliest of its vCPUs' lowest-numbered transitions. A transition whose time goes back past that arrives at once, and waits for its turn.
@@ -28,15 +29,20 @@
 
 **Counting**
 - Time before a vCPU's first transition and after its last isn't counted, and so nor is a wait that's still going on.
-- The time on both sides of a contradiction goes uncounted, and counting starts again at the next transition that's placed.
+- Transitions with one number differ if their time, FROM or TO does. Otherwise they're repeats.
+- The time on both sides of a contradiction goes uncounted. So does the time across a gap, even if the states on both sides agree.
+- After a contradiction, a shared number or a gap, the state is unknown, and counting starts again at the next transition that's placed. That one can't go back before the last that was placed, and a shared number's times have no say in this.
+- A gap begins at 1 if the capture began while the guest was running. A transition that's in the traces is waited for, even with `--write-off`.
 - A window is a fixed slice of the host's clock, which begins at a multiple of its length and closes when the vCPU's counted time reaches its end. One is cut short where counting begins or breaks off, and a run of whole windows within one interval is listed as one row.
 
 **Every report**
 - STEAL% is steal's share of the counted time, which includes halted time.
+- UNCOUNTED lies between a vCPU's first and last placed transitions, and a guest's is the sum of its vCPUs'.
+- A gap's FIRST and LAST are its lost numbers. START is the time of the last transition placed before it, and END that of the first placed after it. Each is `-` if there's none, and then so is SECONDS. Gaps with nothing placed between them show the same span, and UNCOUNTED has it once.
 - A steal interval of no length isn't listed. Those of equal length are listed by vCPU, and then by time.
 - Transitions that aren't placed are listed by vCPU, number and time, and then by FROM and TO, alphabetically.
 - Each column is as wide as its heading and the rows that are shown need.
-- Only a final report that lists a held transition is followed by the suggestion to use `--write-off`.
+- Only a final report that lists a held transition is followed by the suggestion to use `--write-off`, on standard error.
 
 **A report so far, or a stopped one**
 - It lists only the transitions that have arrived, even of those with a shared number. A vCPU has no rows, and its gaps aren't counted, until one of its transitions has arrived.
