@@ -49,9 +49,9 @@ So `db` waited 0.9 s for its core. A transition is *placed* once it has been fit
 
 ## What's proved
 
-These rules hold for any transitions, however they arrive. They're about calls that finish, so there's no proof that the command ends, or that it never panics or runs out of memory.
+These rules hold for any transitions, however they arrive. They're about calls that finish, so there's no proof that the command ends, or that it never panics or runs out of memory. A *window* is a fixed slice of the host's clock, and shared numbers, lost numbers and gaps are explained under [Traces](#traces).
 
-- **Arrival doesn't matter.** Neither the order nor a repeat changes a vCPU's ledger, and nor does asking for a report. Nothing is counted when a transition arrives early, and counted time is never taken back.
+- **Arrival doesn't matter.** Neither the order nor a repeat changes what's recorded for a vCPU, and nor does asking for a report. Nothing is counted when a transition arrives early, and counted time is never taken back.
 - **No transition is lost or made up.** In its turn, one is placed if it changes the state, starts from the known state and doesn't go back in time. Otherwise it's kept, with a reason that's true. One with a shared number is never placed or held. That no other number has two transitions is checked on every call.
 - **The totals are exact.** Each is the sum of the intervals between consecutive placed transitions. With the uncounted time, they span a vCPU's first placed transition to its last.
 - **Steal never exceeds wall time.** Windows don't overlap, and each has just the time that was spent within it, which adds up to its length.
@@ -106,7 +106,7 @@ A number is *lost* if no trace gives it, but one gives that vCPU a higher number
 - A trace may be a pipe, but Ctrl-\ ends its writer. So if any trace is a pipe, and that key (SIGQUIT) comes before all have been read, there's no report and the exit code is 2. SIGUSR1 is always safe. A writer that dies for another reason can't be noticed.
 - With `| tee log`, Ctrl-\ or Ctrl-C ends `tee` too, and the report is lost, with exit code 3. Send SIGUSR1 or SIGTERM to the command alone.
 - After a stop, the command gives the report up, and says so, once its output has taken nothing for 5 s. A pager that's left on one screen counts as stalled in this way, and so does a pipe that's read at less than about 800 bytes a second.
-- The traces are kept in memory, and ten million transitions take about 800 MB. Those that can't be placed take about 600 MB a million, and so do gaps that are written off, whatever their size.
+- The traces are kept in memory, and ten million transitions take about 800 MB. Those that can't be placed take about 600 MB a million, and so do gaps that are written off, though a gap's size costs no time or memory.
 - Windows take memory too. With `--show-windows --window 1ms`, 3.2 million transitions took 4.5 GB, against 250 MB without.
 - So do hiccups. At `--speed 1000`, a million transitions took 1.6 GB and 37 s with `--hiccups 99`, against 80 MB and 1 s by default.
 
